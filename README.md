@@ -1,0 +1,3 @@
+# workgate
+
+A gate that a Rust program awaits before each unit of work. SPEC.md describes it.

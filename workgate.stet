@@ -1,0 +1,1 @@
+// A gate that workers await before each unit of work, which holds nested groups to their quotas.
