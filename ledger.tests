@@ -1,0 +1,58 @@
+fn per_hundred(quota: Micros) -> Share { Share { quota_micros: quota, period_micros: 100 } }
+
+// The company has two teams, and the search team has a group of its own.
+fn company() -> Ledger {
+  var ledger = Ledger()
+  ledger.add_group("company", none, per_hundred(50))
+  ledger.add_group("ads", "company", per_hundred(80))
+  ledger.add_group("search", "company", per_hundred(30))
+  ledger.add_group("indexing", "search", per_hundred(40))
+  ledger
+}
+
+// Returns the usable time of company, ads, search and indexing.
+fn Ledger.all_usable(self, now: Instant) -> List<Micros> {
+  ["company", "ads", "search", "indexing"].map(name => @usable(name, now))
+}
+
+test "usable time is the smallest quota in the chain" {
+  var ledger = company()
+  expect ledger.all_usable(0) == [50, 50, 30, 30]
+
+  ledger.set_quota("company", 35, 0)
+  ledger.set_quota("search", 90, 0)
+  ledger.set_quota("indexing", 5, 0)
+  expect ledger.all_usable(0) == [35, 35, 35, 5]
+}
+
+test "groups at the top don't limit each other" {
+  var ledger = company()
+  ledger.add_group("other", none, per_hundred(70))
+  expect ledger.usable("other", 0) == 70
+}
+
+test "a name has to be new, and a parent has to exist" {
+  var ledger = company()
+  expect ledger.add_group("ads", "search", per_hundred(1)) fails :name_taken("ads")
+  expect ledger.add_group("loop", "loop", per_hundred(1)) fails :unknown_group("loop")
+  expect ledger.usable("loop", 0) fails :unknown_group("loop")
+  expect ledger.set_quota("loop", 1, 0) fails :unknown_group("loop")
+  expect ledger.remove_group("loop") fails :unknown_group("loop")
+  expect ledger.all_usable(0) == [50, 50, 30, 30]
+}
+
+test "a group can be removed once its children are" {
+  var ledger = company()
+  expect ledger.remove_group("search") fails :has_children("search")
+  ledger.remove_group("indexing")
+  ledger.remove_group("search")
+  expect ledger.usable("search", 0) fails :unknown_group("search")
+  expect ledger.usable("ads", 0) == 50
+}
+
+test "a group that takes a removed one's place inherits none of its links" {
+  var ledger = company()
+  ledger.remove_group("ads")
+  ledger.add_group("ads", none, per_hundred(80))
+  expect ledger.all_usable(0) == [50, 80, 30, 30]
+}
