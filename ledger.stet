@@ -1,7 +1,7 @@
 // The tree of groups and their budgets. It takes the time as an argument, and never waits.
 
-import idmap { Groups, Id, NamedIdMap }
-import ./budget { Budget, Instant, Micros, Share }
+import idmap { Groups, Id, IdMap, NamedIdMap }
+import ./budget { Budget, Instant, Micros, Period, Share }
 
 // Why a call was refused. A call that's refused changes nothing.
 pub type Refusal = unknown_group(Text) | name_taken(Text) | has_children(Text)
@@ -16,15 +16,26 @@ Refusal is Shown {
   }
 }
 
+// Stands for an admitted unit until it's reported.
+pub type Ticket = distinct u64
+
+// A unit is either admitted, or told how many microseconds to wait before it asks again.
+pub type Decision = admitted(Ticket) | wait(Period)
+
 type Group {
   budget: Budget,
   // How many ancestors it has. A parent has fewer, which is why the links can't form a cycle.
   depth: Size,
 }
 
+// A unit that has been admitted and not yet reported. It keeps its own copy of its group's chain,
+// so that the ancestors can still be charged if the group is removed.
+type Unit { chain: List<Id<Group>>, expected: Micros }
+
 pub type Ledger {
   groups: NamedIdMap<Text, Group> = NamedIdMap.new(),
   parents: Groups<Group, Group> = Groups.new(),
+  running: IdMap<Unit> = IdMap.new(),
 }
   // No link leads to a group that has been removed.
   claim @parents.joins(@groups.by_id, @groups.by_id)
@@ -161,4 +172,81 @@ pub fn Ledger.usable(self, name: Str, now: Instant) -> Micros fails Refusal {
   }
 
   least
+}
+
+// Returns how long it is until the last of the spent groups in `chain` starts its next period, or
+// none if they all have quota left.
+fn Ledger.time_to_wait(self, chain: [Id<Group>], now: Instant) -> Period? {
+  proved require every id in chain { @groups.has(id) }
+  claim (result is none) == every id in chain { not @is_spent(id, now) }
+  claim if result is some(wait) { @is_limiting_wait(wait, chain, now) }
+
+  var longest: Period? = none
+  for at, id in chain {
+    invariant (longest is none) == every seen in chain[..at] { not @is_spent(seen, now) }
+    invariant if longest is some(wait) { @is_limiting_wait(wait, chain[..at], now) }
+
+    budget = @budget(id, now)
+    if budget.remaining() > 0 { continue }
+    wait = budget.time_to_next_period(now)
+    longest = if longest is some(other) { max(other, wait) } else { wait }
+  }
+
+  longest
+}
+
+spec fn Ledger.is_spent(self, id: Id<Group>, now: Instant) -> Bool {
+  @budget(id, now).remaining() == 0
+}
+
+// True if `wait` ends as a spent group's next period starts, and no spent group's starts later.
+spec fn Ledger.is_limiting_wait(self, wait: Int, chain: [Id<Group>], now: Instant) -> Bool {
+  (any id in chain {
+    @is_spent(id, now) and wait == @budget(id, now).time_to_next_period(now)
+  })
+    and every id in chain {
+      if @is_spent(id, now) { wait >= @budget(id, now).time_to_next_period(now) }
+    }
+}
+
+// Admits a unit if its group has usable time, and charges the group and each of its ancestors.
+pub fn Ledger.try_admit(edit self, name: Str, expected: Micros, now: Instant) -> Decision
+    fails Refusal {
+  spec before = old self
+  spec groups = if before.groups.find(name) is some(group) { before.chain(group) } else { [] }
+
+  claim succeeds == before.has(name)
+  claim if fails or result is :wait(_) { identical(self, before) }
+  claim if succeeds and result is :wait(wait) { before.is_limiting_wait(wait, groups, now) }
+  claim if succeeds and result is :admitted(_) {
+    every id in groups {
+      not before.is_spent(id, now)
+        and @groups.at(id).budget.charged() == before.budget(id, now).charged() + expected
+    }
+  }
+
+  claim every id: Id<Group> {
+    if not groups.has(id) { @keeps(id, before) }
+  }
+
+  chain = @chain(@find(name))
+  if @time_to_wait(chain, now) is some(wait) { return :wait(wait) }
+
+  for at, id in chain {
+    invariant every other: Id<Group> {
+      @groups.has(other) == before.groups.has(other)
+        and (not @groups.has(other) or @groups.at(other).depth == before.groups.at(other).depth)
+        and (chain[..at].has(other) or @keeps(other, before))
+    }
+
+    invariant every done in chain[..at] {
+      @groups.at(done).budget.charged() == before.budget(done, now).charged() + expected
+    }
+
+    edit group = @groups.at(id)
+    group.budget = group.budget.as_of(now)
+    group.budget.charge(expected)
+  }
+
+  :admitted(Ticket(@running.add(Unit { chain, expected }).number()))
 }

@@ -56,3 +56,52 @@ test "a group that takes a removed one's place inherits none of its links" {
   ledger.add_group("ads", none, per_hundred(80))
   expect ledger.all_usable(0) == [50, 80, 30, 30]
 }
+
+fn Ledger.admit(edit self, name: Str, expected: Micros, now: Instant) -> Ticket {
+  :admitted(ticket) = @try_admit(name, expected, now) else panic("{name} should have time left")
+  ticket
+}
+
+test "a unit is charged to its group and each ancestor, and to no one else" {
+  var ledger = company()
+  _ = ledger.admit("search", 15, 0)
+  expect ledger.all_usable(0) == [35, 35, 15, 15]
+
+  ledger.set_quota("company", 500, 0)
+  ledger.set_quota("search", 500, 0)
+  expect ledger.all_usable(0) == [485, 80, 485, 40]
+}
+
+test "one unit may cross the quota, and the next has to wait" {
+  var ledger = company()
+  _ = ledger.admit("search", 29, 10)
+  _ = ledger.admit("search", 10, 20)
+  expect ledger.try_admit("search", 0, 30) == :wait(70)
+  expect ledger.try_admit("indexing", 1, 99) == :wait(1)
+  expect ledger.all_usable(99) == [11, 11, 0, 0]
+  expect ledger.all_usable(100) == [50, 50, 21, 21]
+}
+
+test "a spent parent stops a child that has used nothing" {
+  var ledger = company()
+  _ = ledger.admit("ads", 50, 0)
+  expect ledger.try_admit("indexing", 1, 40) == :wait(60)
+  expect ledger.try_admit("nobody", 1, 40) fails :unknown_group("nobody")
+}
+
+test "of several spent groups, the wait is for the one whose period ends last" {
+  var ledger = Ledger()
+  ledger.add_group("top", none, Share { quota_micros: 1000, period_micros: 5000 })
+  ledger.add_group("middle", "top", Share { quota_micros: 0, period_micros: 70 })
+  ledger.add_group("bottom", "middle", Share { quota_micros: 0, period_micros: 100 })
+  expect ledger.try_admit("bottom", 1, 10) == :wait(90)
+  expect ledger.try_admit("bottom", 1, 80) == :wait(60)
+  expect ledger.try_admit("bottom", 1, 690) == :wait(10)
+}
+
+test "periods that ended before a quota changed are settled at the old quota" {
+  var ledger = company()
+  _ = ledger.admit("ads", 100, 0)
+  ledger.set_quota("company", 1, 250)
+  expect ledger.usable("company", 250) == 1
+}
