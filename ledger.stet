@@ -4,7 +4,7 @@ import idmap { Groups, Id, IdMap, NamedIdMap }
 import ./budget { Budget, Instant, Micros, Period, Share }
 
 // Why a call was refused. A call that's refused changes nothing.
-pub type Refusal = unknown_group(Text) | name_taken(Text) | has_children(Text)
+pub type Refusal = unknown_group(Text) | name_taken(Text) | has_children(Text) | unknown_ticket
 
 Refusal is Shown {
   fn text(self) -> Text {
@@ -12,6 +12,7 @@ Refusal is Shown {
       :unknown_group(name) => "there's no group named {name}"
       :name_taken(name) => "there's already a group named {name}"
       :has_children(name) => "{name} can't be removed while there are groups under it"
+      :unknown_ticket => "that unit wasn't admitted, or has already been reported"
     }
   }
 }
@@ -31,6 +32,13 @@ type Group {
 // A unit that has been admitted and not yet reported. It keeps its own copy of its group's chain,
 // so that the ancestors can still be charged if the group is removed.
 type Unit { chain: List<Id<Group>>, expected: Micros }
+  claim @chain.size > 0 and is_distinct(@chain)
+
+spec fn is_distinct(ids: [Id<Group>]) -> Bool {
+  every j in 0..ids.size {
+    every i in 0..j { ids[i] != ids[j] }
+  }
+}
 
 pub type Ledger {
   groups: NamedIdMap<Text, Group> = NamedIdMap.new(),
@@ -65,9 +73,7 @@ fn Ledger.chain(self, group: Id<Group>) -> List<Id<Group>> {
   claim result.first() == group
   claim every i in 0..result.size { @parents.owner_of(result[i]) == result.get(i + 1) }
   claim every id in result { @groups.has(id) }
-  claim every j in 0..result.size {
-    every i in 0..j { result[i] != result[j] }
-  }
+  claim is_distinct(result)
 
   var chain: List<Id<Group>> = [group], top = group
   while @parents.owner_of(top) is some(parent) {
@@ -77,10 +83,7 @@ fn Ledger.chain(self, group: Id<Group>) -> List<Id<Group>> {
       @groups.has(id) and @groups.at(id).depth >= @groups.at(top).depth
     }
 
-    invariant every j in 0..chain.size {
-      every i in 0..j { chain[i] != chain[j] }
-    }
-
+    invariant is_distinct(chain)
     decreases @groups.at(top).depth
 
     chain.push(parent)
@@ -218,6 +221,10 @@ pub fn Ledger.try_admit(edit self, name: Str, expected: Micros, now: Instant) ->
   claim succeeds == before.has(name)
   claim if fails or result is :wait(_) { identical(self, before) }
   claim if succeeds and result is :wait(wait) { before.is_limiting_wait(wait, groups, now) }
+  claim if succeeds and result is :admitted(ticket) {
+    @unit(ticket) is some(unit) and unit.chain == groups and unit.expected == expected
+  }
+
   claim if succeeds and result is :admitted(_) {
     every id in groups {
       not before.is_spent(id, now)
@@ -249,4 +256,63 @@ pub fn Ledger.try_admit(edit self, name: Str, expected: Micros, now: Instant) ->
   }
 
   :admitted(Ticket(@running.add(Unit { chain, expected }).number()))
+}
+
+fn Ledger.unit(self, ticket: Ticket) -> read Unit? { @running.get(Id.from_number(u64(ticket))) }
+
+// Ends a unit, and has the next period of each group in its chain settle what it really took.
+pub fn Ledger.report(edit self, ticket: Ticket, actual: Micros, now: Instant) fails Refusal {
+  spec before = old self
+
+  claim succeeds == (before.unit(ticket) is not none) and @unit(ticket) is none
+  claim if fails { identical(self, before) }
+  claim if before.unit(ticket) is some(unit) {
+    every id: Id<Group> {
+      if unit.chain.has(id) and before.groups.has(id) {
+        @is_settled(id, unit, actual, before, now)
+      } else {
+        @keeps(id, before)
+      }
+    }
+  }
+
+  unit = @running.remove(Id.from_number(u64(ticket))) else fail :unknown_ticket
+
+  // What a removed group was charged and didn't use is returned to no one.
+  is_removed = not @groups.has(unit.chain[0])
+  taken = if is_removed { max(actual, unit.expected) } else { actual }
+  for at, id in unit.chain {
+    invariant every other: Id<Group> {
+      @groups.has(other) == before.groups.has(other)
+        and (not @groups.has(other) or @groups.at(other).depth == before.groups.at(other).depth)
+        and (unit.chain[..at].has(other) or @keeps(other, before))
+    }
+
+    invariant every done in unit.chain[..at] {
+      if before.groups.has(done) { @is_settled(done, unit, actual, before, now) }
+    }
+
+    edit group = @groups.get(id) else continue
+    group.budget = group.budget.as_of(now)
+    group.budget.report(unit.expected, taken)
+  }
+}
+
+// True if a group's current period is as it was `before`, and its next one has the unit's overrun.
+spec fn Ledger.is_settled(
+  self,
+  id: Id<Group>,
+  unit: Unit,
+  actual: Micros,
+  before: Ledger,
+  now: Instant,
+) -> Bool {
+  was = before.budget(id, now)
+  budget = @groups.at(id).budget
+  unused = if before.groups.has(unit.chain[0]) { max(unit.expected - actual, 0) } else { 0 }
+  budget.overrun == was.overrun + max(actual - unit.expected, 0)
+    and budget.unused == was.unused + unused
+    and budget.period_number == was.period_number
+    and budget.remaining() == was.remaining()
+    and budget.debt == was.debt
 }

@@ -105,3 +105,46 @@ test "periods that ended before a quota changed are settled at the old quota" {
   ledger.set_quota("company", 1, 250)
   expect ledger.usable("company", 250) == 1
 }
+
+test "an overrun is charged against the next period of the whole chain" {
+  var ledger = company()
+  ledger.report(ledger.admit("indexing", 10, 0), 35, 35)
+  expect ledger.all_usable(99) == [40, 40, 20, 20]
+  expect ledger.all_usable(100) == [25, 25, 5, 5]
+  expect ledger.all_usable(200) == [50, 50, 30, 30]
+}
+
+test "a late report is charged against the period after it" {
+  var ledger = company()
+  ledger.report(ledger.admit("ads", 10, 90), 30, 520)
+  expect [520, 600, 700].map(now => ledger.usable("ads", now)) == [50, 30, 50]
+}
+
+test "a unit can only be reported once" {
+  var ledger = company()
+  ticket = ledger.admit("ads", 10, 0)
+  ledger.report(ticket, 20, 20)
+  _ = ledger.admit("ads", 10, 30)
+  expect ledger.report(ticket, 20, 40) fails :unknown_ticket
+  expect ledger.report(Ticket(12345), 20, 40) fails :unknown_ticket
+  expect ledger.usable("ads", 100) == 40
+}
+
+test "removing a group returns its unused charges to no one" {
+  var ledger = company()
+  ticket = ledger.admit("ads", 70, 0)
+  ledger.remove_group("ads")
+  expect ledger.usable("company", 1) == 0
+
+  ledger.report(ticket, 1, 2)
+  expect [2, 100, 200].map(now => ledger.usable("company", now)) == [0, 30, 50]
+}
+
+test "a removed group's overrun goes to its ancestors, and not to a group that took its name" {
+  var ledger = company()
+  ticket = ledger.admit("ads", 10, 0)
+  ledger.remove_group("ads")
+  ledger.add_group("ads", none, per_hundred(80))
+  ledger.report(ticket, 45, 45)
+  expect ledger.all_usable(100) == [15, 80, 15, 15]
+}
