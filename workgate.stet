@@ -1,1 +1,80 @@
 // A gate that workers await before each unit of work, which holds nested groups to their quotas.
+
+import ./budget { Instant, Micros, Share }
+import ./ledger { Decision, Ledger, Refusal, Ticket }
+
+// Only `admit` sleeps, and it holds no Gate.
+claim never uses Timer.sleep except [admit]
+claim never uses SharedGate.try_admit except [admit]
+
+// All of a program's groups. None of its methods waits.
+pub type Gate {
+  ledger: Ledger,
+  // The monotonic clock's reading when the gate was made, which is when every first period starts.
+  origin: Instant,
+}
+
+export fn Gate.new() -> Gate { Gate { ledger: Ledger(), origin: Clock.monotonic_micros() } }
+
+fn Gate.now(self) -> Instant { Clock.monotonic_micros() - @origin }
+
+// Adds a group under `parent`, or at the top if that's none.
+export fn Gate.add_group(edit self, name: Str, parent: Str?, share: Share) fails Refusal {
+  @ledger.add_group(name, parent, share)
+}
+
+// Removes a group that has no children.
+export fn Gate.remove_group(edit self, name: Str) fails Refusal { @ledger.remove_group(name) }
+
+// Changes a group's quota, starting with the period that's under way.
+export fn Gate.set_quota(edit self, name: Str, quota_micros: Micros) fails Refusal {
+  @ledger.set_quota(name, quota_micros, @now())
+}
+
+// Returns the smallest remaining quota among a group and its ancestors, in microseconds.
+export fn Gate.usable_micros(self, name: Str) -> Micros fails Refusal {
+  @ledger.usable(name, @now())
+}
+
+// Admits a unit if its group has usable time, or else says how long to wait.
+export fn Gate.try_admit(edit self, group: Str, expected_micros: Micros) -> Decision fails Refusal {
+  @ledger.try_admit(group, expected_micros, @now())
+}
+
+// Reports how long an admitted unit took.
+export fn Gate.report(edit self, ticket: Ticket, actual_micros: Micros) fails Refusal {
+  @ledger.report(ticket, actual_micros, @now())
+}
+
+// The way to a Gate that workers share. A call keeps its handles while it waits, so if `admit`
+// were a method of Gate, one sleeping worker would stop all the others. The host provides this by
+// locking its Gate for just one call of `Gate.try_admit`.
+pub port SharedGate {
+  try_admit(group: Str, expected_micros: Micros) -> Decision fails Refusal
+}
+
+// Returns as soon as the unit is admitted. While its group has no usable time, it sleeps until the
+// limiting group's next period starts, and then asks again.
+export fn admit(group: Str, expected_micros: Micros) waits -> Ticket fails Refusal {
+  claim before SharedGate.try_admit(name, micros) { name == group and micros == expected_micros }
+  claim if succeeds {
+    last SharedGate.try_admit returned :admitted(ticket) and ticket == result
+  }
+
+  claim before Timer.sleep(time) {
+    last SharedGate.try_admit returned :wait(micros) and time.micros() == micros
+  }
+
+  // It asks once, and then once more after each full sleep.
+  claim before SharedGate.try_admit(_, _) {
+    SharedGate.try_admit.calls.size == Timer.sleep.calls.size
+      and every Timer.sleep(_) returned end { end is :woke }
+  }
+
+  loop {
+    match SharedGate.try_admit(group, expected_micros) {
+      :admitted(ticket) => return ticket
+      :wait(micros) => if Timer.sleep(Int(micros) * 1us) is not :woke { fail :canceled }
+    }
+  }
+}

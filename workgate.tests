@@ -1,0 +1,109 @@
+import sim
+import tasks
+
+// Stands in for the host, which keeps one Gate for all of its workers.
+shared type Host { gate: Gate }
+
+Host is SharedGate {
+  fn try_admit(edit self, group: Str, expected_micros: Micros) -> Decision fails Refusal {
+    @gate.try_admit(group, expected_micros)
+  }
+}
+
+fn Host.report(edit self, ticket: Ticket, actual: Micros) fails Refusal {
+  @gate.report(ticket, actual)
+}
+
+fn Host.set_quota(edit self, name: Str, quota: Micros) fails Refusal {
+  @gate.set_quota(name, quota)
+}
+
+fn Host.remove_group(edit self, name: Str) fails Refusal { @gate.remove_group(name) }
+
+fn share(quota: Duration, period: Duration) -> Share {
+  Share { quota_micros: u64(quota.micros()), period_micros: u64(period.micros()) }
+}
+
+fn company() -> Host {
+  var gate = Gate()
+  gate.add_group("company", none, share(100ms, 250ms))
+  gate.add_group("ads", "company", share(200ms, 100ms))
+  gate.add_group("search", "company", share(30ms, 100ms))
+  Host { gate }
+}
+
+with SharedGate = company()
+
+fn elapsed() -> Duration { SharedGate.gate.now() * 1us }
+
+// Returns the time at which the unit was admitted.
+fn admitted_at(group: Str, expected: Duration) -> Duration {
+  _ = admit(group, u64(expected.micros()))
+  elapsed()
+}
+
+test "a worker returns at once while there's quota, and then sleeps until the next period" {
+  _ = tasks.sleep(40ms)
+  expect List.filled_by(4, _ => admitted_at("search", 10ms)) == [40ms, 40ms, 40ms, 100ms]
+}
+
+test "a worker sleeps once, until the limiting ancestor's next period" {
+  expect admitted_at("ads", 100ms) == 0s
+  expect admitted_at("search", 1ms) == 250ms
+  expect Timer.sleep.calls.size == 1
+}
+
+test "a worker sleeps on through a period that an overrun has used up" {
+  ticket = admit("search", 30_000)
+  SharedGate.report(ticket, 70_000)
+  expect admitted_at("search", 1ms) == 200ms
+  expect SharedGate.gate.usable_micros("search") == 19_000
+}
+
+test "a sleeper holds nobody up, and sees a raised quota only when it wakes" {
+  _ = admit("search", 30_000)
+  times = tasks.map_index(2, task => {
+    if task == 0 { return admitted_at("search", 1ms) }
+    _ = tasks.sleep(10ms)
+    SharedGate.set_quota("search", 90_000)
+    admitted_at("search", 1ms)
+  })
+
+  expect times == [100ms, 10ms]
+}
+
+test "a sleeper whose group is removed is told when it wakes" {
+  _ = admit("search", 30_000)
+  tasks.map_index(2, task => {
+    if task == 0 {
+      expect admit("search", 1) fails :unknown_group("search")
+      expect elapsed() == 100ms
+    } else {
+      _ = tasks.sleep(10ms)
+      SharedGate.remove_group("search")
+    }
+  })
+}
+
+test "a wait that's canceled charges nothing" {
+  _ = admit("search", 30_000)
+  expect tasks.within(10ms, () => admit("search", 5000)) fails :canceled
+  _ = tasks.sleep(90ms)
+  expect SharedGate.gate.usable_micros("search") == 30_000
+}
+
+test "workers that race are all admitted, and never past a quota" {
+  simulate(only: [], () => {
+    sim.set_max_delay(0s)
+    times = tasks.map_index(24, n => admitted_at(if n < 12 { "search" } else { "ads" }, 10ms))
+    for time in times[..12] {
+      expect times[..12].count(other => other / 100ms == time / 100ms) <= 3
+    }
+
+    for time in times {
+      expect times.count(other => other / 250ms == time / 250ms) <= 10
+    }
+
+    expect times.count(time => time == 0s) == 10
+  })
+}
