@@ -1,0 +1,177 @@
+//! These run on the real clock. A busy machine can make anything late, so a test that needs to stay
+//! in one period uses a period of an hour, and the others only check that nothing is early.
+
+use std::future::Future;
+use std::pin::{pin, Pin};
+use std::sync::Arc;
+use std::task::{Context, Wake, Waker};
+use std::thread;
+use std::time::{Duration, Instant};
+use workgate::{block_on, Error, ErrorKind, Gate, Refusal, Share};
+
+const HOUR: u64 = 3_600_000_000;
+
+fn share(quota_micros: u64, period_micros: u64) -> Share {
+    Share { quota_micros, period_micros }
+}
+
+/// Returns a gate in which "team" is under "company".
+fn nested(company: Share, team: Share) -> Gate {
+    let gate = Gate::new().unwrap();
+    gate.add_group("company", None, company).unwrap();
+    gate.add_group("team", Some("company"), team).unwrap();
+    gate
+}
+
+fn is_ready(future: Pin<&mut impl Future>) -> bool {
+    struct Ignore;
+    impl Wake for Ignore {
+        fn wake(self: Arc<Self>) {}
+    }
+    future.poll(&mut Context::from_waker(&Waker::from(Arc::new(Ignore)))).is_ready()
+}
+
+fn micros_since(start: Instant) -> u64 {
+    start.elapsed().as_micros().try_into().unwrap()
+}
+
+#[test]
+fn units_are_admitted_at_once_until_one_crosses_an_ancestors_quota() {
+    let gate = nested(share(25, HOUR), share(100, HOUR));
+    for usable in [25, 15, 5] {
+        assert_eq!(gate.usable_micros("team").unwrap(), usable);
+        assert!(is_ready(pin!(gate.admit("team", 10))));
+    }
+    assert!(!is_ready(pin!(gate.admit("team", 10))));
+}
+
+#[test]
+fn a_sleeper_waits_for_the_limiting_ancestors_next_period() {
+    let start = Instant::now();
+    let gate = nested(share(1000, 200_500), share(5000, 10_000));
+    block_on(gate.admit("team", 1000)).unwrap().report(1000).unwrap();
+    block_on(gate.admit("team", 1000)).unwrap().report(1000).unwrap();
+    assert!(micros_since(start) >= 200_500);
+}
+
+#[test]
+fn later_periods_pay_for_an_overrun() {
+    let start = Instant::now();
+    let gate = nested(share(1000, 50_000), share(1000, 50_000));
+    block_on(gate.admit("team", 1000)).unwrap().report(3000).unwrap();
+    thread::sleep(Duration::from_millis(50));
+    block_on(gate.admit("team", 1)).unwrap().report(1).unwrap();
+    assert!(micros_since(start) >= 150_000);
+}
+
+#[test]
+fn a_sleeper_holds_nobody_up_and_is_charged_nothing_if_dropped() {
+    let gate = nested(share(100, HOUR), share(0, HOUR));
+    let mut sleeper = Box::pin(gate.admit("team", 10));
+    assert!(!is_ready(sleeper.as_mut()));
+
+    gate.add_group("other", Some("company"), share(50, HOUR)).unwrap();
+    block_on(gate.admit("other", 30)).unwrap().report(30).unwrap();
+    gate.set_quota("team", 500).unwrap();
+    assert!(!is_ready(sleeper.as_mut()));
+
+    drop(sleeper);
+    assert_eq!(gate.usable_micros("team").unwrap(), 70);
+}
+
+#[test]
+fn a_sleeper_that_is_dropped_after_its_time_has_come_is_charged_nothing() {
+    let gate = nested(share(100, HOUR), share(0, 5000));
+    let mut sleeper = Box::pin(gate.admit("team", 10));
+    assert!(!is_ready(sleeper.as_mut()));
+    gate.set_quota("team", 500).unwrap();
+    thread::sleep(Duration::from_millis(30));
+    drop(sleeper);
+    assert_eq!(gate.usable_micros("company").unwrap(), 100);
+}
+
+#[test]
+fn a_sleeper_is_told_if_its_group_was_removed() {
+    let gate = nested(share(100, HOUR), share(0, 5000));
+    let mut sleeper = pin!(gate.admit("team", 10));
+    assert!(!is_ready(sleeper.as_mut()));
+    gate.remove_group("team").unwrap();
+    assert!(
+        matches!(block_on(sleeper), Err(Error::Failed(Refusal::UnknownGroup(name))) if name == "team")
+    );
+}
+
+#[test]
+fn threads_that_race_get_no_more_than_the_quota_while_an_admin_works() {
+    let gate = nested(share(10_005, HOUR), share(u64::MAX, HOUR));
+    let admitted: usize = thread::scope(|scope| {
+        let work = || (0..2000).filter(|_| is_ready(pin!(gate.admit("team", 10)))).count();
+        let workers: Vec<_> = (0..4).map(|_| scope.spawn(work)).collect();
+        for _ in 0..500 {
+            gate.add_group("temporary", Some("team"), share(1, 1)).unwrap();
+            gate.set_quota("company", 10_005).unwrap();
+            gate.remove_group("temporary").unwrap();
+        }
+        workers.into_iter().map(|worker| worker.join().unwrap()).sum()
+    });
+    assert_eq!(admitted, 1001);
+}
+
+#[test]
+fn threads_that_sleep_are_all_admitted_a_period_at_a_time() {
+    let start = Instant::now();
+    let gate = nested(share(3000, 20_000), share(9000, 20_000));
+    let mut times: Vec<u64> = thread::scope(|scope| {
+        let work = || {
+            let _permit = block_on(gate.admit("team", 1000)).unwrap();
+            micros_since(start)
+        };
+        let workers: Vec<_> = (0..24).map(|_| scope.spawn(work)).collect();
+        workers.into_iter().map(|worker| worker.join().unwrap()).collect()
+    });
+    times.sort();
+    for (position, time) in (0..).zip(times) {
+        assert!(time >= position / 3 * 20_000, "unit {position} was admitted at {time}");
+    }
+}
+
+#[test]
+fn a_sleeper_can_move_to_another_thread() {
+    let gate = nested(share(100, HOUR), share(0, 5000));
+    let mut sleeper = pin!(gate.admit("team", 10));
+    assert!(!is_ready(sleeper.as_mut()));
+    gate.set_quota("team", 10).unwrap();
+    let permit = thread::scope(|scope| scope.spawn(|| block_on(sleeper)).join().unwrap());
+    permit.unwrap().report(10).unwrap();
+    assert_eq!(gate.usable_micros("company").unwrap(), 90);
+}
+
+#[test]
+fn bad_requests_are_refused_and_the_gate_carries_on() {
+    let gate = nested(share(100, HOUR), share(50, HOUR));
+    assert!(matches!(gate.remove_group("company"), Err(Error::Failed(Refusal::HasChildren(_)))));
+    assert!(matches!(
+        gate.add_group("team", None, share(1, 1)),
+        Err(Error::Failed(Refusal::NameTaken(_)))
+    ));
+    let unknown = block_on(gate.admit("nobody", 1)).unwrap_err();
+    assert_eq!(unknown.to_string(), "there's no group named nobody");
+    for period in [0, (1 << 60) + 1] {
+        let result = gate.add_group("odd", None, share(1, period));
+        assert!(
+            matches!(result, Err(Error::Call(call)) if call.kind == ErrorKind::InvalidArgument)
+        );
+    }
+    assert_eq!(gate.usable_micros("team").unwrap(), 50);
+}
+
+#[test]
+fn the_largest_numbers_are_accepted() {
+    let gate = nested(share(u64::MAX, 1 << 60), share(u64::MAX, 1 << 60));
+    block_on(gate.admit("team", 0)).unwrap().report(u64::MAX).unwrap();
+    block_on(gate.admit("team", u64::MAX)).unwrap().report(0).unwrap();
+    let mut sleeper = pin!(gate.admit("team", u64::MAX));
+    assert!(!is_ready(sleeper.as_mut()));
+    thread::sleep(Duration::from_millis(20));
+    assert!(!is_ready(sleeper.as_mut()));
+}
