@@ -69,6 +69,14 @@ spec fn Ledger.keeps(self, id: Id<Group>, before: Ledger) -> Bool {
     and @parents.owner_of(id) == before.parents.owner_of(id)
 }
 
+spec fn is_same_period(budget: Budget, was: Budget) -> Bool {
+  budget.period == was.period and budget.period_number == was.period_number
+}
+
+spec fn has_same_reports(budget: Budget, was: Budget) -> Bool {
+  budget.overrun == was.overrun and budget.unused == was.unused
+}
+
 fn Ledger.find(self, name: Str) -> Id<Group> fails Refusal {
   @groups.find(name) else fail :unknown_group(name)
 }
@@ -142,8 +150,12 @@ pub fn Ledger.set_quota(edit self, name: Str, quota: Micros, now: Instant) fails
   claim succeeds == (target is not none)
   claim if fails { identical(self, old self) }
   claim if target is some(id) {
-    @groups.at(id).budget.quota == quota
-      and @groups.at(id).budget.charged() == (old self).budget(id, now).charged()
+    was = (old self).budget(id, now)
+    budget = @groups.at(id).budget
+    budget.quota == quota
+      and budget.charged() == was.charged()
+      and is_same_period(budget, was)
+      and has_same_reports(budget, was)
   }
 
   claim every id: Id<Group> {
@@ -233,8 +245,7 @@ pub fn Ledger.try_admit(edit self, name: Str, expected: Micros, now: Instant) ->
 
   claim if succeeds and result is :admitted(_) {
     every id in groups {
-      not before.is_spent(id, now)
-        and @groups.at(id).budget.charged() == before.budget(id, now).charged() + expected
+      not before.is_spent(id, now) and @is_charged(id, expected, before, now)
     }
   }
 
@@ -252,9 +263,7 @@ pub fn Ledger.try_admit(edit self, name: Str, expected: Micros, now: Instant) ->
         and (chain[..at].has(other) or @keeps(other, before))
     }
 
-    invariant every done in chain[..at] {
-      @groups.at(done).budget.charged() == before.budget(done, now).charged() + expected
-    }
+    invariant every done in chain[..at] { @is_charged(done, expected, before, now) }
 
     edit group = @groups.at(id)
     group.budget = group.budget.as_of(now)
@@ -262,6 +271,23 @@ pub fn Ledger.try_admit(edit self, name: Str, expected: Micros, now: Instant) ->
   }
 
   :admitted(Ticket(@running.add(Unit { chain, expected }).number()))
+}
+
+// True if a group has been charged `expected` more than it had `before`, and nothing else.
+spec fn Ledger.is_charged(
+  self,
+  id: Id<Group>,
+  expected: Micros,
+  before: Ledger,
+  now: Instant,
+) -> Bool {
+  was = before.budget(id, now)
+  budget = @groups.at(id).budget
+  budget.charged() == was.charged() + expected
+    and budget.admitted.micros == was.admitted.micros + expected
+    and budget.quota == was.quota
+    and is_same_period(budget, was)
+    and has_same_reports(budget, was)
 }
 
 fn Ledger.unit(self, ticket: Ticket) -> read Unit? { @running.get(Id.from_number(u64(ticket))) }
@@ -318,7 +344,8 @@ spec fn Ledger.is_settled(
   unused = if before.groups.has(unit.chain[0]) { max(unit.expected - actual, 0) } else { 0 }
   budget.overrun == was.overrun + max(actual - unit.expected, 0)
     and budget.unused == was.unused + unused
-    and budget.period_number == was.period_number
-    and budget.remaining() == was.remaining()
+    and is_same_period(budget, was)
+    and budget.quota == was.quota
+    and budget.used == was.used
     and budget.debt == was.debt
 }
