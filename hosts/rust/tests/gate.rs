@@ -65,6 +65,15 @@ fn later_periods_pay_for_an_overrun() {
 }
 
 #[test]
+fn a_permit_that_is_dropped_costs_what_was_expected() {
+    let start = Instant::now();
+    let gate = nested(share(1000, 50_000), share(1000, 50_000));
+    drop(block_on(gate.admit("team", 3000)).unwrap());
+    block_on(gate.admit("team", 1)).unwrap().report(1).unwrap();
+    assert!(micros_since(start) >= 150_000);
+}
+
+#[test]
 fn a_sleeper_holds_nobody_up_and_is_charged_nothing_if_dropped() {
     let gate = nested(share(100, HOUR), share(0, HOUR));
     let mut sleeper = Box::pin(gate.admit("team", 10));
