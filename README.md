@@ -1,3 +1,63 @@
 # workgate
 
-A gate that a Rust program awaits before each unit of work. SPEC.md describes it.
+A gate that a Rust worker awaits before each unit of work. Groups are nested, and each has a quota of time in every period, such as 30 ms in each 100 ms. A worker is admitted at once if its group and all of that group's ancestors have quota left, and otherwise it sleeps until the limiting one's next period. Groups can be added and removed, and quotas changed, while workers run. NOTES.md has the exact rules, and the open questions about them.
+
+## Using it
+Build the library, and try the example, in which two teams share a company's quota:
+
+    stet release --lib rust workgate.stet -o dist/rust
+    cargo run --manifest-path hosts/rust/Cargo.toml --example batch
+
+Then add `workgate = { path = "…/hosts/rust" }` to your dependencies. All times are in microseconds.
+
+```rust
+use workgate::{block_on, Error, Gate, Share};
+
+fn main() -> Result<(), Error> {
+    let gate = Gate::new()?; // Clone it for each worker, or share a reference.
+    gate.add_group("company", None, Share { quota_micros: 50_000, period_micros: 100_000 })?;
+    gate.add_group("search", Some("company"), Share { quota_micros: 30_000, period_micros: 100_000 })?;
+
+    // Any executor will do in place of block_on.
+    block_on(async {
+        for _ in 0..10 {
+            let permit = gate.admit("search", 10_000).await?;
+            // Do the unit of work here, and time it.
+            permit.report(12_000)?;
+        }
+        Ok(())
+    })
+}
+```
+
+A `Gate` also has `set_quota`, `remove_group` and `usable_micros`. Dropping an `admit` future charges nothing, and a permit that's dropped without a report costs what was expected.
+
+- Admitting and reporting a unit that needn't wait took about 0.4 µs, three groups deep. It grows with the depth.
+- Sleeps are rounded up to whole milliseconds, so a worker wakes up to about 1 ms late. Use periods well above that.
+- Each sleeper has a stack of its own. With Linux's default `vm.max_map_count`, about 32,000 can sleep at once, and past that `admit` returns a `TooLarge` error.
+
+## What's proved
+These hold for any tree of groups, at whatever time the ledger is given:
+- Usable time is the smallest remaining quota among a group and its ancestors. A unit is admitted exactly when none of them is spent, and is then charged once to each of them, and to no other group.
+- Leaving out the newest unit, the expected costs that a group has admitted in a period are below its quota at the time.
+- A worker that has to wait is told to sleep until the latest next period among the spent groups. `admit` sets its timer for exactly that long, and doesn't ask again until the timer ends.
+- A report adds its overrun to the next period of each group in the unit's chain that still exists, leaves their current period alone, and uses up the unit's ticket.
+- Removing a group changes no other group's budget or parent, and no link leads to a removed group. A removed group's unit credits no one with its unused time.
+- Nothing but `admit` sleeps.
+
+## What's only tested
+- That the gate gives the ledger the right time, and that the real timer is never early.
+- The Rust crate: its locking, its permits, and that a sleeper holds nobody up. These run on real threads and the real clock.
+- Long runs of calls, which are compared with a slow model, and that wrong estimates don't get a team more than its share over time.
+
+Arguments' ranges and overflow are checked at run time. The gate trusts what workers report, and can't stop a unit once it's admitted.
+
+## Files
+| File | What it has |
+|-|-|
+| budget.stet | One group's quota, debt and periods |
+| ledger.stet | The tree of groups, admissions and reports |
+| workgate.stet | The exports, the clock and the sleeping |
+| hosts/rust/ | The crate that programs use, with its example and tests |
+| tests/model.tests | The slow model |
+| test/hosts.sh | Builds the library, and runs the Rust tests and the example |
