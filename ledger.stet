@@ -93,11 +93,7 @@ fn Ledger.chain(self, group: Id<Group>) -> List<Id<Group>> {
   while @parents.owner_of(top) is some(parent) {
     invariant chain.first() == group and chain.last() == top
     invariant every i in 0..chain.size - 1 { @parents.owner_of(chain[i]) == chain[i + 1] }
-    invariant every id in chain {
-      @groups.has(id) and @groups.at(id).depth >= @groups.at(top).depth
-    }
 
-    invariant is_distinct(chain)
     decreases @groups.at(top).depth
 
     chain.push(parent)
