@@ -13,36 +13,75 @@ pub type Gate {
   // The monotonic clock's reading when the gate was made, which is when every first period starts.
   origin: Instant,
 }
+  claim every method { @origin == old @origin }
 
-export fn Gate.new() -> Gate { Gate { ledger: Ledger(), origin: Clock.monotonic_micros() } }
+export fn Gate.new() -> Gate {
+  claim last Clock.monotonic_micros returned reading and result.origin == reading
+
+  Gate { ledger: Ledger(), origin: Clock.monotonic_micros() }
+}
 
 fn Gate.now(self) -> Instant { Clock.monotonic_micros() - @origin }
 
+// True if this call has read the clock, and `now` is the time from the gate's making until then.
+spec fn Gate.is_now(self, now: Int) -> Bool {
+  last Clock.monotonic_micros returned reading and now == reading - @origin
+}
+
 // Adds a group under `parent`, or at the top if that's none.
 export fn Gate.add_group(edit self, name: Str, parent: Str?, share: Share) fails Refusal {
+  claim Ledger.add_group.calls.size == 1 and succeeds == (Ledger.add_group returned _)
+  claim before Ledger.add_group(_, group, above, its_share) {
+    group == name and above == parent and its_share == share
+  }
+
   @ledger.add_group(name, parent, share)
 }
 
 // Removes a group that has no children.
-export fn Gate.remove_group(edit self, name: Str) fails Refusal { @ledger.remove_group(name) }
+export fn Gate.remove_group(edit self, name: Str) fails Refusal {
+  claim Ledger.remove_group.calls.size == 1 and succeeds == (Ledger.remove_group returned _)
+  claim before Ledger.remove_group(_, group) { group == name }
+
+  @ledger.remove_group(name)
+}
 
 // Changes a group's quota, starting with the period that's under way.
 export fn Gate.set_quota(edit self, name: Str, quota_micros: Micros) fails Refusal {
+  claim Ledger.set_quota.calls.size == 1 and succeeds == (Ledger.set_quota returned _)
+  claim before Ledger.set_quota(_, group, quota, now) {
+    group == name and quota == quota_micros and (old self).is_now(now)
+  }
+
   @ledger.set_quota(name, quota_micros, @now())
 }
 
 // Returns the smallest remaining quota among a group and its ancestors, in microseconds.
 export fn Gate.usable_micros(self, name: Str) -> Micros fails Refusal {
+  claim if succeeds { last Ledger.usable returned result } else { Ledger.usable failed _ }
+  claim before Ledger.usable(_, group, now) { group == name and @is_now(now) }
+
   @ledger.usable(name, @now())
 }
 
 // Admits a unit if its group has usable time, or else says how long to wait.
 export fn Gate.try_admit(edit self, group: Str, expected_micros: Micros) -> Decision fails Refusal {
+  claim Ledger.try_admit.calls.size == 1
+  claim if succeeds { last Ledger.try_admit returned result } else { Ledger.try_admit failed _ }
+  claim before Ledger.try_admit(_, name, expected, now) {
+    name == group and expected == expected_micros and (old self).is_now(now)
+  }
+
   @ledger.try_admit(group, expected_micros, @now())
 }
 
 // Reports how long an admitted unit took.
 export fn Gate.report(edit self, ticket: Ticket, actual_micros: Micros) fails Refusal {
+  claim Ledger.report.calls.size == 1 and succeeds == (Ledger.report returned _)
+  claim before Ledger.report(_, reported, actual, now) {
+    reported == ticket and actual == actual_micros and (old self).is_now(now)
+  }
+
   @ledger.report(ticket, actual_micros, @now())
 }
 

@@ -60,6 +60,33 @@ test "a worker sleeps on through a period that an overrun has used up" {
   expect SharedGate.gate.usable_micros("search") == 19_000
 }
 
+test "the overrun of a unit that ran for several periods is charged to the one after its report" {
+  ticket = admit("search", 10_000)
+  _ = tasks.sleep(520ms)
+  SharedGate.report(ticket, 35_000)
+  expect SharedGate.gate.usable_micros("search") == 30_000
+  _ = tasks.sleep(80ms)
+  expect SharedGate.gate.usable_micros("search") == 5000
+  _ = tasks.sleep(100ms)
+  expect SharedGate.gate.usable_micros("search") == 30_000
+}
+
+test "a new quota doesn't reach back to periods that have ended" {
+  // Periods 0 to 2 pay for 90 ms of this unit, which leaves 5 ms for period 3.
+  _ = admit("search", 95_000)
+  _ = tasks.sleep(310ms)
+  SharedGate.set_quota("search", 8000)
+  expect SharedGate.gate.usable_micros("search") == 3000
+}
+
+test "periods are counted from when the gate was made, even for a group that's added later" {
+  _ = tasks.sleep(37ms)
+  var gate = Gate()
+  _ = tasks.sleep(120ms)
+  gate.add_group("paused", none, share(0s, 100ms))
+  expect gate.try_admit("paused", 1) == :wait(80_000)
+}
+
 test "a sleeper holds nobody up, and sees a raised quota only when it wakes" {
   _ = admit("search", 30_000)
   times = tasks.map_index(2, task => {
