@@ -42,6 +42,8 @@ pub type Budget {
 pub fn Budget.new(share: Share) -> Budget {
   claim result.quota == share.quota_micros and result.period == share.period_micros
   claim result.remaining() == share.quota_micros
+  claim result.period_number == 0 and result.charged() == 0
+  claim result.overrun == 0 and result.unused == 0
 
   Budget { quota: share.quota_micros, period: share.period_micros }
 }
@@ -51,6 +53,9 @@ pub spec fn Budget.charged(self) -> Int { @used + @debt }
 
 // What the next period will be charged before it admits anything.
 pub spec fn Budget.carried(self) -> Int { max(@debt - @unused, 0) + @overrun }
+
+// How far this period's charges go past its quota.
+pub spec fn Budget.excess(self) -> Int { max(@charged() - @quota, 0) }
 
 pub fn Budget.remaining(self) -> Micros {
   claim result == max(@quota - @charged(), 0)
@@ -74,8 +79,10 @@ pub fn Budget.as_of(self, now: Instant) -> Budget {
   claim if ended > 0 {
     result.period_number == now / @period
       and result.charged() == max(@carried() - (ended - 1) * @quota, 0)
+      and result.debt == result.excess()
       and result.overrun == 0
       and result.unused == 0
+      and result.admitted.micros == 0
   }
 
   period_number = now / Int(@period)
@@ -92,7 +99,7 @@ pub fn Budget.as_of(self, now: Instant) -> Budget {
 // Charges an admitted unit. If it crosses the quota, the part that doesn't fit becomes debt.
 pub fn Budget.charge(edit self, expected: Micros) {
   proved require @remaining() > 0
-  claim @charged() == (old self).charged() + expected
+  claim @charged() == (old self).charged() + expected and @debt == @excess()
   claim @admitted.micros == old @admitted.micros + expected
   claim identical(self, Budget { ..old self, used: @used, debt: @debt, admitted: @admitted })
 
@@ -116,7 +123,7 @@ pub fn Budget.report(edit self, expected: Micros, actual: Micros) {
 
 // Changes the quota, for this period too. Any room that this makes goes to the debt first.
 pub fn Budget.set_quota(edit self, quota: Micros) {
-  claim @charged() == (old self).charged() and @debt <= old @debt
+  claim @charged() == (old self).charged() and @debt == min(old @debt, @excess())
   claim identical(self, Budget { ..old self, quota, used: @used, debt: @debt })
 
   room = if @used < quota { quota - @used } else { 0 }

@@ -150,6 +150,8 @@ pub fn Ledger.set_quota(edit self, name: Str, quota: Micros, now: Instant) fails
     budget = @groups.at(id).budget
     budget.quota == quota
       and budget.charged() == was.charged()
+      and budget.debt == min(was.debt, budget.excess())
+      and budget.admitted.micros == was.admitted.micros
       and is_same_period(budget, was)
       and has_same_reports(budget, was)
   }
@@ -166,6 +168,9 @@ pub fn Ledger.set_quota(edit self, name: Str, quota: Micros, now: Instant) fails
 
 fn Ledger.budget(self, group: Id<Group>, now: Instant) -> Budget {
   proved require @groups.has(group)
+
+  // The ledger's other claims are stated through this function, so it needs one of its own.
+  claim identical(result, @groups.at(group).budget.as_of(now))
 
   @groups.at(group).budget.as_of(now)
 }
@@ -245,6 +250,14 @@ pub fn Ledger.try_admit(edit self, name: Str, expected: Micros, now: Instant) ->
     }
   }
 
+  // Only the newest unit can have taken a group's admissions for the period past its quota.
+  claim if succeeds and result is :admitted(_) {
+    every id in groups {
+      budget = @groups.at(id).budget
+      budget.admitted.micros - expected < budget.quota
+    }
+  }
+
   claim every id: Id<Group> {
     if not groups.has(id) { @keeps(id, before) }
   }
@@ -280,6 +293,7 @@ spec fn Ledger.is_charged(
   was = before.budget(id, now)
   budget = @groups.at(id).budget
   budget.charged() == was.charged() + expected
+    and budget.debt == budget.excess()
     and budget.admitted.micros == was.admitted.micros + expected
     and budget.quota == was.quota
     and is_same_period(budget, was)
@@ -344,4 +358,5 @@ spec fn Ledger.is_settled(
     and budget.quota == was.quota
     and budget.used == was.used
     and budget.debt == was.debt
+    and budget.admitted.micros == was.admitted.micros
 }
