@@ -58,8 +58,27 @@ pub type Ledger {
       @groups.at(parent).depth < @groups.at(child).depth
     }
   }
+  // For as long as a group exists, no call changes its parent or its period.
+  claim every pub method {
+    every id: Id<Group> {
+      if (old @groups).has(id) and @groups.has(id) {
+        @parents.owner_of(id) == (old @parents).owner_of(id)
+          and @groups.at(id).budget.period == (old @groups).at(id).budget.period
+      }
+    }
+  }
+  // The methods that are left out of these two claim that they change just one name or ticket.
+  claim every pub method except [add_group, remove_group] {
+    every name: Text { @groups.find(name) == (old @groups).find(name) }
+  }
+  claim every pub method except [try_admit, report] { identical(@running, old @running) }
 
-pub fn Ledger.new() -> Ledger { Ledger {} }
+pub fn Ledger.new() -> Ledger {
+  claim every name: Text { not result.has(name) }
+  claim every ticket: Ticket { result.unit(ticket) is none }
+
+  Ledger {}
+}
 
 spec fn Ledger.has(self, name: Str) -> Bool { @groups.find(name) is not none }
 
@@ -67,6 +86,20 @@ spec fn Ledger.has(self, name: Str) -> Bool { @groups.find(name) is not none }
 spec fn Ledger.keeps(self, id: Id<Group>, before: Ledger) -> Bool {
   identical(@groups.get(id), before.groups.get(id))
     and @parents.owner_of(id) == before.parents.owner_of(id)
+}
+
+// True if every name but this one stands for the same group as it did `before`, or still for none.
+spec fn Ledger.keeps_other_names(self, name: Str, before: Ledger) -> Bool {
+  every other: Text {
+    other == name or @groups.find(other) == before.groups.find(other)
+  }
+}
+
+// True if every ticket but this one stands for the same unit as it did `before`, or still for none.
+spec fn Ledger.keeps_other_tickets(self, ticket: Ticket, before: Ledger) -> Bool {
+  every other: Ticket {
+    other == ticket or identical(@unit(other), before.unit(other))
+  }
 }
 
 spec fn is_same_period(budget: Budget, was: Budget) -> Bool {
@@ -114,6 +147,7 @@ pub fn Ledger.add_group(edit self, name: Str, parent: Str?, share: Share) fails 
       and @parents.owner_of(added) == (if parent is some(p) { (old @groups).find(p) } else { none })
   }
 
+  claim @keeps_other_names(name, old self)
   claim every id: Id<Group> {
     if (old @groups).has(id) { @keeps(id, old self) }
   }
@@ -130,6 +164,7 @@ pub fn Ledger.remove_group(edit self, name: Str) fails Refusal {
 
   claim succeeds == (target is some(id) and (old @parents).members_of(id).is_empty())
   claim if fails { identical(self, old self) } else { not @has(name) }
+  claim @keeps_other_names(name, old self)
   claim every id: Id<Group> {
     if (old @groups).has(id) and id != target { @keeps(id, old self) }
   }
@@ -244,6 +279,10 @@ pub fn Ledger.try_admit(edit self, name: Str, expected: Micros, now: Instant) ->
     @unit(ticket) is some(unit) and unit.chain == groups and unit.expected == expected
   }
 
+  claim if succeeds and result is :admitted(ticket) {
+    before.unit(ticket) is none and @keeps_other_tickets(ticket, before)
+  }
+
   claim if succeeds and result is :admitted(_) {
     every id in groups {
       not before.is_spent(id, now) and @is_charged(id, expected, before, now)
@@ -308,6 +347,7 @@ pub fn Ledger.report(edit self, ticket: Ticket, actual: Micros, now: Instant) fa
 
   claim succeeds == (before.unit(ticket) is not none) and @unit(ticket) is none
   claim if fails { identical(self, before) }
+  claim @keeps_other_tickets(ticket, before)
   claim if before.unit(ticket) is some(unit) {
     every id: Id<Group> {
       if unit.chain.has(id) and before.groups.has(id) {
