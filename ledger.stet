@@ -1,5 +1,7 @@
 // The tree of groups and their budgets. It takes the time as an argument, and never waits.
 
+part harms
+
 import idmap { Groups, Id, IdMap, NamedIdMap }
 import ./budget { Budget, Instant, Micros, Period, Share }
 

@@ -100,9 +100,18 @@ export fn admit(group: Str, expected_micros: Micros) waits -> Ticket fails Refus
     last SharedGate.try_admit returned :admitted(ticket) and ticket == result
   }
 
+  // It only gives up if the gate refuses, or if its sleep is canceled.
+  claim if fails {
+    SharedGate.try_admit failed _ or any Timer.sleep(_) returned end { end is not :woke }
+  }
+
   claim before Timer.sleep(time) {
     last SharedGate.try_admit returned :wait(micros) and time.micros() == micros
   }
+
+  // No unit is charged without its worker getting the ticket.
+  claim if fails { SharedGate.try_admit never returned :admitted(_) }
+  claim before SharedGate.try_admit(_, _) { SharedGate.try_admit never returned :admitted(_) }
 
   // It asks once, and then once more after each full sleep.
   claim before SharedGate.try_admit(_, _) {

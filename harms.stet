@@ -1,0 +1,74 @@
+// Harms that must never happen, each proved of several calls of the real functions.
+
+part of ledger
+
+// A budget is only brought up to date when it's used. How often that happens makes no difference,
+// so an idle group isn't let off its debt, and a busy one doesn't pay twice.
+pub proof fn idle_and_busy_groups_owe_the_same(budget: Budget, between: Instant, now: Instant) {
+  require between <= now
+
+  claim identical(budget.as_of(between).as_of(now), budget.as_of(now))
+}
+
+// A worker never sleeps through time that it could have used, unless an admin raises a quota.
+pub fn a_wait_is_never_too_long(
+  take ledger: Ledger,
+  name: Str,
+  expected: Micros,
+  now: Instant,
+  later: Instant,
+) -> Bool {
+  claim succeeds and result
+
+  decision = ledger.try_admit(name, expected, now) catch _ { return true }
+  :wait(wait) = decision else return true
+  if later < now or later - now >= Int(wait) { return true }
+
+  // The group that set the wait is still in the same period, so it's still spent.
+  chain = ledger.chain(ledger.find(name))
+  for at, id in chain {
+    invariant every seen in chain[..at] {
+      not (ledger.is_spent(seen, now) and wait == ledger.budget(seen, now).time_to_next_period(now))
+    }
+
+    budget = ledger.budget(id, now)
+    if budget.remaining() == 0 and budget.time_to_next_period(now) == wait {
+      prove later / budget.period == now / budget.period
+      return ledger.budget(id, later).remaining() == 0 and ledger.usable(name, later) == 0
+    }
+  }
+
+  false
+}
+
+// Removing a group changes no other group's chain of ancestors, or its usable time at any moment.
+pub fn a_removal_changes_no_other_group(
+  before: Ledger,
+  removed: Str,
+  other: Str,
+  now: Instant,
+) -> Bool {
+  claim succeeds and result
+
+  if other == removed { return true }
+  group = before.groups.find(other) else return true
+  var after = copy before
+  after.remove_group(removed) catch _ { return true }
+
+  chain = before.chain(group)
+  chain_after = after.chain(group)
+  for at, id in chain {
+    invariant at <= chain_after.size and chain_after.get(at) == chain.get(at)
+    invariant every i in 0..at { chain_after[i] == chain[i] }
+    invariant every done in chain[..at] {
+      after.budget(done, now).remaining() == before.budget(done, now).remaining()
+    }
+
+    if chain_after[at] != id
+        or after.budget(id, now).remaining() != before.budget(id, now).remaining() {
+      return false
+    }
+  }
+
+  chain_after == chain and after.usable(other, now) == before.usable(other, now)
+}
