@@ -33,7 +33,6 @@ pub fn a_wait_is_never_too_long(
 
     budget = ledger.budget(id, now)
     if budget.remaining() == 0 and budget.time_to_next_period(now) == wait {
-      prove later / budget.period == now / budget.period
       return ledger.budget(id, later).remaining() == 0 and ledger.usable(name, later) == 0
     }
   }

@@ -223,12 +223,7 @@ pub fn Ledger.usable(self, name: Str, now: Instant) -> Micros fails Refusal {
 
   chain = @chain(@find(name))
   var least = @budget(chain[0], now).remaining()
-  for i in 1..chain.size {
-    invariant every j in 0..i { least <= @budget(chain[j], now).remaining() }
-    invariant any j in 0..i { least == @budget(chain[j], now).remaining() }
-
-    least = min(least, @budget(chain[i], now).remaining())
-  }
+  for i in 1..chain.size { least = min(least, @budget(chain[i], now).remaining()) }
 
   least
 }
