@@ -1,7 +1,22 @@
-// Compares the ledger with a slow model that lives through every microsecond.
+// Compares the gate with a slow model that lives through every microsecond.
 
 import ../budget { Share }
 import ../ledger { Decision, Ledger, Refusal, Ticket }
+import ../workgate { Gate }
+
+// The simulated clock can only be moved by whole milliseconds.
+shared type HandClock { micros: Int }
+
+HandClock is Clock {
+  forward now, monotonic
+
+  fn monotonic_micros(self) -> Int { @micros }
+}
+
+fn HandClock.tick(edit self) { @micros += 1 }
+
+// No period divides this, so it would show if periods were counted from the clock's own zero.
+with Clock = HandClock { micros: 1001 }
 
 // With few names and small times, generated steps often meet in one group and one period.
 type Name = a | b | c | d | e
@@ -14,6 +29,7 @@ type Step =
   | set_quota(Name, Time)
   | admit(Name, Time)
   | report(u8, Time)
+  | report_again(u8, Time)
   | pass(Time)
 
 // A group stays in the model's list after it's removed, so a position always means one group.
@@ -30,7 +46,13 @@ type Team {
 }
 
 type Running { ticket: Ticket, team: Int, expected: Int }
-type Model { now: Int = 0, teams: List<Team> = [], running: List<Running> = [] }
+
+type Model {
+  now: Int = 0,
+  teams: List<Team> = [],
+  running: List<Running> = [],
+  reported: List<Ticket> = [],
+}
 
 fn Model.find(self, name: Name) -> Int? { @teams.find_where(team => team.name == name) }
 
@@ -71,37 +93,49 @@ fn Model.wait(self, team: Int) -> Int {
 }
 
 // Takes a step in both, and expects the same answer.
-fn Model.step(edit self, edit ledger: Ledger, step: Step) {
+fn Model.step(edit self, edit gate: Gate, step: Step) {
   match step {
     :add(name, under, quota, period) => {
       share = Share { quota_micros: u64(quota), period_micros: u64(period) }
       parent = if under is some(above) { @find(above) } else { none }
       if under is some(above) and parent is none {
-        expect ledger.add_group(name.name, above.name, share) fails :unknown_group(_)
+        expect gate.add_group(name.name, above.name, share) fails :unknown_group(_)
       } else if @find(name) is not none {
-        expect ledger.add_group(name.name, under?.name, share) fails :name_taken(_)
+        expect gate.add_group(name.name, under?.name, share) fails :name_taken(_)
       } else {
-        ledger.add_group(name.name, under?.name, share)
+        gate.add_group(name.name, under?.name, share)
         @teams.push(Team { name, parent, quota, period })
       }
     }
     :remove(name) => {
-      team = @find(name) else return
+      team = @find(name) else {
+        expect gate.remove_group(name.name) fails :unknown_group(_)
+        return
+      }
+
       if @teams.any(child => child.name is not none and child.parent == team) {
-        expect ledger.remove_group(name.name) fails :has_children(_)
+        expect gate.remove_group(name.name) fails :has_children(_)
       } else {
-        ledger.remove_group(name.name)
+        gate.remove_group(name.name)
         @teams[team].name = none
       }
     }
     :set_quota(name, quota) => {
-      team = @find(name) else return
-      ledger.set_quota(name.name, u64(quota), @now)
+      team = @find(name) else {
+        expect gate.set_quota(name.name, u64(quota)) fails :unknown_group(_)
+        return
+      }
+
+      gate.set_quota(name.name, u64(quota))
       @teams[team].quota = quota
     }
     :admit(name, expected) => {
-      team = @find(name) else return
-      match ledger.try_admit(name.name, u64(expected), @now) {
+      team = @find(name) else {
+        expect gate.try_admit(name.name, u64(expected)) fails :unknown_group(_)
+        return
+      }
+
+      match gate.try_admit(name.name, u64(expected)) {
         :wait(wait) => expect Int(wait) == @wait(team)
         :admitted(ticket) => {
           expect @wait(team) == 0
@@ -113,7 +147,8 @@ fn Model.step(edit self, edit ledger: Ledger, step: Step) {
     :report(which, actual) => {
       if @running.is_empty() { return }
       unit = @running.remove(Int(which) % @running.size)
-      ledger.report(unit.ticket, u64(actual), @now)
+      gate.report(unit.ticket, u64(actual))
+      @reported.push(unit.ticket)
       for each in @chain(unit.team) {
         @teams[each].overrun += max(actual - unit.expected, 0)
         if @teams[unit.team].name is not none {
@@ -121,14 +156,22 @@ fn Model.step(edit self, edit ledger: Ledger, step: Step) {
         }
       }
     }
-    :pass(time) => for _ in 0..time { @tick() }
+    :report_again(which, actual) => {
+      if @reported.is_empty() { return }
+      ticket = @reported[Int(which) % @reported.size]
+      expect gate.report(ticket, u64(actual)) fails :unknown_ticket
+    }
+    :pass(time) => for _ in 0..time {
+      @tick()
+      Clock.tick()
+    }
   }
 
   @cover()
 }
 
-test "the ledger agrees with the model" (steps: List<Step>) {
-  var ledger = Ledger(), model = Model {}
+test "the gate agrees with the model" (steps: List<Step>) {
+  var gate = Gate(), model = Model {}
   start: List<Step> = [
     :add(:a, none, 9, 6),
     :add(:b, :a, 5, 4),
@@ -138,13 +181,13 @@ test "the ledger agrees with the model" (steps: List<Step>) {
 
   // The last steps bring out any difference in what later periods owe.
   for step in start + steps + List<Step>.filled(12, :pass(2)) {
-    model.step(edit ledger, step)
+    model.step(edit gate, step)
     for name in Name.all {
       if model.find(name) is some(team) {
-        expect Int(ledger.usable(name.name, model.now))
+        expect Int(gate.usable_micros(name.name))
           == model.chain(team).map(each => model.left(each)).min()
       } else {
-        expect ledger.usable(name.name, model.now) fails :unknown_group(_)
+        expect gate.usable_micros(name.name) fails :unknown_group(_)
       }
     }
   }
