@@ -107,3 +107,26 @@ impl Drop for Permit {
         let _ = self.finish(self.expected_micros);
     }
 }
+
+#[cfg(test)]
+mod tests {
+    use super::*;
+
+    const HOUR: u64 = 3_600_000_000;
+
+    fn team_with(quota_micros: u64) -> Gate {
+        let gate = Gate::new().unwrap();
+        gate.add_group("team", None, Share { quota_micros, period_micros: HOUR }).unwrap();
+        gate
+    }
+
+    #[test]
+    fn a_dropped_permit_leaves_no_unit_running() {
+        let gate = team_with(100);
+        let permit = block_on(gate.admit("team", 10)).unwrap();
+        let ticket = permit.ticket.unwrap();
+        drop(permit);
+        let again = gate.lock().report(ticket, 10);
+        assert!(matches!(again, Err(Error::Failed(Refusal::UnknownTicket))));
+    }
+}

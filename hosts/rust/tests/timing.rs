@@ -1,0 +1,87 @@
+//! These check exactly what a permit costs, on the real clock. A run is only repeated if the clock
+//! shows that the machine was too slow for it, and never because its answer was wrong.
+
+use std::panic;
+use std::thread;
+use std::time::{Duration, Instant};
+use workgate::{block_on, Gate, Permit, Share};
+
+const QUOTA: u64 = 1000;
+
+/// A gate, and the two moments between which its first period began.
+struct TimedGate {
+    gate: Gate,
+    earliest: Instant,
+    latest: Instant,
+}
+
+impl TimedGate {
+    fn new() -> TimedGate {
+        let earliest = Instant::now() - Duration::from_micros(1); // The gate rounds its start down.
+        let gate = Gate::new().unwrap();
+        TimedGate { gate, earliest, latest: Instant::now() }
+    }
+
+    fn add_group(&self, name: &str, parent: Option<&str>, quota_micros: u64, period: Duration) {
+        let period_micros = period.as_micros().try_into().unwrap();
+        self.gate.add_group(name, parent, Share { quota_micros, period_micros }).unwrap();
+    }
+
+    fn sleep_until(&self, age: Duration) {
+        thread::sleep(age.saturating_sub(self.latest.elapsed()));
+    }
+}
+
+/// Admits one unit in period 0 and finishes it there. Returns what periods 0, 1 and 2 were charged.
+fn charges(expected_micros: u64, finish: impl Fn(Permit)) -> [u64; 3] {
+    let run = |period: Duration| {
+        let timed = TimedGate::new();
+        timed.add_group("team", None, QUOTA, period);
+        finish(block_on(timed.gate.admit("team", expected_micros)).unwrap());
+
+        let charge = |number: u32| {
+            timed.sleep_until(period * number);
+            let usable = timed.gate.usable_micros("team").unwrap();
+            (timed.earliest.elapsed() < period * (number + 1)).then(|| QUOTA - usable)
+        };
+        Some([charge(0)?, charge(1)?, charge(2)?])
+    };
+    (0..8)
+        .find_map(|doublings| run(Duration::from_millis(40 << doublings)))
+        .expect("the machine should keep up with periods of 5 seconds")
+}
+
+fn report(actual_micros: u64) -> impl Fn(Permit) {
+    move |permit| permit.report(actual_micros).unwrap()
+}
+
+#[test]
+fn the_next_period_is_charged_the_overrun_and_no_more() {
+    assert_eq!(charges(400, report(400)), [400, 0, 0]);
+    assert_eq!(charges(400, report(701)), [400, 301, 0]);
+    assert_eq!(charges(400, report(1500)), [400, 1000, 100]);
+}
+
+#[test]
+fn finishing_early_only_comes_off_what_would_be_carried() {
+    assert_eq!(charges(400, report(100)), [400, 0, 0]);
+    assert_eq!(charges(1600, report(1250)), [1000, 250, 0]);
+}
+
+#[test]
+fn a_dropped_permit_costs_neither_more_nor_less_than_was_expected() {
+    assert_eq!(charges(400, drop), [400, 0, 0]);
+    assert_eq!(charges(1600, drop), [1000, 600, 0]);
+}
+
+#[test]
+fn a_worker_that_panics_is_charged_what_was_expected_and_the_gate_carries_on() {
+    let crash = |permit: Permit| {
+        let worker = thread::spawn(move || {
+            let _permit = permit;
+            panic::resume_unwind(Box::new("the unit crashed"));
+        });
+        assert!(worker.join().is_err());
+    };
+    assert_eq!(charges(1600, crash), [1000, 600, 0]);
+}
