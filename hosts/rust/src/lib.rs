@@ -121,6 +121,23 @@ mod tests {
     }
 
     #[test]
+    fn the_port_passes_on_the_gates_own_wait() {
+        let gate = team_with(0);
+        let wait = |decision| match decision {
+            Decision::Wait(micros) => micros,
+            Decision::Admitted(_) => panic!("a paused group was admitted"),
+        };
+
+        // The wait only shrinks, so the port's has to lie between the two that are asked around it.
+        for _ in 0..100 {
+            let before = wait(gate.lock().try_admit("team", 10).unwrap());
+            let passed_on = wait(Port(&gate).try_admit("team".into(), 10).unwrap());
+            let after = wait(gate.lock().try_admit("team", 10).unwrap());
+            assert!((after..=before).contains(&passed_on), "{before}, {passed_on}, {after}");
+        }
+    }
+
+    #[test]
     fn a_dropped_permit_leaves_no_unit_running() {
         let gate = team_with(100);
         let permit = block_on(gate.admit("team", 10)).unwrap();

@@ -1,5 +1,6 @@
 //! These run on the real clock. A busy machine can make anything late, so a test that needs to stay
 //! in one period uses a period of an hour, and the others only check that nothing is early.
+//! timing.rs checks that nothing is late, or charged too much.
 
 use std::future::Future;
 use std::pin::{pin, Pin};

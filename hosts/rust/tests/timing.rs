@@ -1,7 +1,11 @@
-//! These check exactly what a permit costs, on the real clock. A run is only repeated if the clock
-//! shows that the machine was too slow for it, and never because its answer was wrong.
+//! These check exactly what a permit costs, and when a sleeper wakes, on the real clock. A run is
+//! only repeated if it was late, which a busy machine can cause. A wrong charge or an early wake
+//! fails at once.
 
+use std::future::Future;
 use std::panic;
+use std::pin::pin;
+use std::task::{Context, Waker};
 use std::thread;
 use std::time::{Duration, Instant};
 use workgate::{block_on, Gate, Permit, Share};
@@ -84,4 +88,36 @@ fn a_worker_that_panics_is_charged_what_was_expected_and_the_gate_carries_on() {
         assert!(worker.join().is_err());
     };
     assert_eq!(charges(1600, crash), [1000, 600, 0]);
+}
+
+/// Has a worker ask partway through its company's spent period, while another sleeps for an hour.
+/// Returns how long after the start of the company's next period it was admitted.
+fn lateness() -> Duration {
+    let period = Duration::from_millis(230);
+    let timed = TimedGate::new();
+    timed.add_group("company", None, QUOTA, period);
+    timed.add_group("team", Some("company"), QUOTA, Duration::from_millis(100));
+    timed.add_group("paused", Some("company"), 0, Duration::from_secs(3600));
+    drop(block_on(timed.gate.admit("team", QUOTA)).unwrap());
+
+    let mut long_sleeper = pin!(timed.gate.admit("paused", 1));
+    assert!(long_sleeper.as_mut().poll(&mut Context::from_waker(Waker::noop())).is_pending());
+
+    timed.sleep_until(Duration::from_millis(70));
+    let _permit = block_on(timed.gate.admit("team", 1)).unwrap();
+    timed.earliest.elapsed().checked_sub(period).expect("the sleeper shouldn't wake early")
+}
+
+#[test]
+fn a_sleeper_wakes_at_the_start_of_the_period() {
+    // A fault in the gate makes every run late, and a busy machine only some of them.
+    let mut seen = Vec::new();
+    for _ in 0..20 {
+        let late = lateness();
+        if late < Duration::from_millis(10) {
+            return;
+        }
+        seen.push(late);
+    }
+    panic!("the sleeper was late every time, by {seen:?}");
 }
