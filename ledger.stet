@@ -113,6 +113,8 @@ spec fn has_same_reports(budget: Budget, was: Budget) -> Bool {
 }
 
 fn Ledger.find(self, name: Str) -> Id<Group> fails Refusal {
+  claim if succeeds { @groups.find(name) == result } else { not @has(name) }
+
   @groups.find(name) else fail :unknown_group(name)
 }
 
@@ -123,6 +125,7 @@ fn Ledger.chain(self, group: Id<Group>) -> List<Id<Group>> {
   claim every i in 0..result.size { @parents.owner_of(result[i]) == result.get(i + 1) }
   claim every id in result { @groups.has(id) }
   claim is_distinct(result)
+  claim terminates
 
   var chain: List<Id<Group>> = [group], top = group
   while @parents.owner_of(top) is some(parent) {
