@@ -37,26 +37,39 @@ A `Gate` also has `set_quota`, `remove_group` and `usable_micros`. Dropping an `
 - Each sleeper has a stack of its own. With Linux's default `vm.max_map_count`, about 32,000 can sleep at once, and past that `admit` returns a `TooLarge` error.
 
 ## What's proved
-These hold for any tree of groups, at whatever time the ledger is given:
+These hold for any tree of groups, at any time:
 - Usable time is the smallest remaining quota among a group and its ancestors. A unit is admitted exactly when none of them is spent, and is then charged once to each of them, and to no other group.
-- Leaving out the newest unit, the expected costs that a group has admitted in a period are below its quota at the time.
-- A worker that has to wait is told to sleep until the latest next period among the spent groups. `admit` sets its timer for exactly that long, and doesn't ask again until the timer ends.
+- Leaving out the newest unit, the expected costs that a group has admitted in a period are below its quota at the time. The part of a unit that goes past the quota becomes debt.
+- A worker that has to wait is told to sleep until the latest next period among the spent groups. Unless a quota is raised, its group has no usable time before then.
+- `admit` sets its timer for exactly that long, and doesn't ask again until the timer ends. It only fails if the gate refuses or the sleep is canceled, and then it has been given no ticket. Nothing else sleeps.
 - A report adds its overrun to the next period of each group in the unit's chain that still exists, leaves their current period alone, and uses up the unit's ticket.
-- Removing a group changes no other group's budget or parent, and no link leads to a removed group. A removed group's unit credits no one with its unused time.
-- Nothing but `admit` sleeps.
+- Each new period pays as much of what's owed as its quota covers, and carries the rest on. That comes to the same whether or not the group is used in between.
+- A new quota applies from the period under way, and those that have ended are settled at the old one. It creates no debt, and only pays off as much as it has room for.
+- Removing a group changes no other group's budget, usable time or chain of ancestors, and no link leads to a removed group. A removed group's unit credits no one with its unused time.
+- No call changes an existing group's name, parent or period. A new ticket is never one that's in use, and no call touches another unit's ticket.
+- Each of the gate's methods calls the ledger with its own arguments. Where the time matters, it reads the clock in that call, and counts from when the gate was made.
+
+The proofs stop at the Stet library. They say nothing of a call that panics, and `admit`'s don't cover what the Rust crate answers when it asks the gate.
 
 ## What's only tested
-- That the gate gives the ledger the right time, and that the real timer is never early.
-- The Rust crate: its locking, its permits, and that a sleeper holds nobody up. These run on real threads and the real clock.
-- Long runs of calls, which are compared with a slow model, and that wrong estimates don't get a team more than its share over time.
+- That the gate's methods do nothing more to its ledger, and that each refusal gives the right reason.
+- Long runs of calls on the gate, which are compared with a slow model, and that wrong estimates don't get a team more than its share over time.
+- The Rust crate, on real threads and the real clock:
+  - Its locking, and that a sleeper holds nobody up.
+  - That a permit costs exactly what was reported, or what was expected if it's dropped.
+  - That a sleeper is given the gate's own wait, and doesn't wake early. It also has to wake within 10 ms of the period's start in one of up to 20 tries, since a busy machine can make any one late.
 
-Arguments' ranges and overflow are checked at run time. The gate trusts what workers report, and can't stop a unit once it's admitted.
+## What's checked at run time
+An argument that's out of range is refused. Overflow of a group's totals, and a monotonic clock that goes back past the gate's making, would abort the call and may close the gate. Overflow would take 2^63 of the largest reports.
+
+The gate trusts what workers report, and can't stop a unit once it's admitted.
 
 ## Files
 | File | What it has |
 |-|-|
 | budget.stet | One group's quota, debt and periods |
 | ledger.stet | The tree of groups, admissions and reports |
+| harms.stet | Proofs that take several calls of the ledger |
 | workgate.stet | The exports, the clock and the sleeping |
 | hosts/rust/ | The crate that programs use, with its example and tests |
 | tests/model.tests | The slow model |
