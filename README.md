@@ -40,7 +40,7 @@ A `Gate` also has `set_quota`, `remove_group` and `usable_micros`. Dropping an `
 These hold for any tree of groups, at any time:
 - Usable time is the smallest remaining quota among a group and its ancestors. A unit is admitted exactly when none of them is spent, and is then charged once to each of them, and to no other group.
 - Leaving out the newest unit, the expected costs that a group has admitted in a period are below its quota at the time. The part of a unit that goes past the quota becomes debt.
-- A worker that has to wait is told to sleep until the latest next period among the spent groups. Unless a quota is raised, its group has no usable time before then.
+- A worker that has to wait is told to sleep until the latest next period among the spent groups. Time alone gives its group nothing to use before then.
 - `admit` sets its timer for exactly that long, and doesn't ask again until the timer ends. It only fails if the gate refuses or the sleep is canceled, and then it has been given no ticket. Nothing else sleeps.
 - A report adds its overrun to the next period of each group in the unit's chain that still exists, leaves their current period alone, and uses up the unit's ticket.
 - Each new period pays as much of what's owed as its quota covers, and carries the rest on. That comes to the same whether or not the group is used in between.

@@ -10,7 +10,7 @@ pub proof fn idle_and_busy_groups_owe_the_same(budget: Budget, between: Instant,
   claim identical(budget.as_of(between).as_of(now), budget.as_of(now))
 }
 
-// A worker never sleeps through time that it could have used, unless an admin raises a quota.
+// While the ledger is left alone, a worker never sleeps through time that it could have used.
 pub fn a_wait_is_never_too_long(
   take ledger: Ledger,
   name: Str,
