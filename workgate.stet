@@ -3,8 +3,9 @@
 import ./budget { Instant, Micros, Share }
 import ./ledger { Decision, Ledger, Refusal, Ticket }
 
-// Only `admit` sleeps, and it holds no Gate.
-claim never uses Timer.sleep except [admit]
+// A call that waits holds a stack, and a process only has room for so many. So nothing here sleeps.
+claim never uses Timer
+claim never uses tasks
 claim never uses SharedGate.try_admit except [admit]
 
 // All of a program's groups. None of its methods waits.
