@@ -121,3 +121,19 @@ fn a_sleeper_wakes_at_the_start_of_the_period() {
     }
     panic!("the sleeper was late every time, by {seen:?}");
 }
+
+#[test]
+fn a_group_with_periods_under_a_millisecond_gets_its_share() {
+    let period = Duration::from_micros(200);
+    let time_for_ten_sleeps = || {
+        let timed = TimedGate::new();
+        timed.add_group("team", None, 1, period);
+        for _ in 0..=10 {
+            drop(block_on(timed.gate.admit("team", 1)).unwrap());
+        }
+        let time = timed.earliest.elapsed();
+        assert!(time >= period * 10, "a sleeper woke early");
+        time
+    };
+    assert!((0..500).any(|_| time_for_ten_sleeps() < period * 15));
+}
