@@ -33,15 +33,14 @@ fn main() -> Result<(), Error> {
 A `Gate` also has `set_quota`, `remove_group` and `usable_micros`. Dropping an `admit` future charges nothing, and a permit that's dropped without a report costs what was expected.
 
 - Admitting and reporting a unit that needn't wait took about 0.4 µs, three groups deep. It grows with the depth.
-- Sleeps are rounded up to whole milliseconds, so a worker wakes up to about 1 ms late. Use periods well above that.
-- Each sleeper has a stack of its own. With Linux's default `vm.max_map_count`, about 32,000 can sleep at once, and past that `admit` returns a `TooLarge` error.
+- On an idle machine a sleeper wakes about 0.2 ms after the period starts. Use periods well above that.
+- Only memory limits how many workers can sleep. One thread, which the first sleeper starts, wakes them all. Each sleeper asks again in every period, so a large backlog with a short period keeps your executor busy.
 
 ## What's proved
 These hold for any tree of groups, at any time:
 - Usable time is the smallest remaining quota among a group and its ancestors. A unit is admitted exactly when none of them is spent, and is then charged once to each of them, and to no other group.
 - Leaving out the newest unit, the expected costs that a group has admitted in a period are below its quota at the time. The part of a unit that goes past the quota becomes debt.
 - A worker that has to wait is told to sleep until the latest next period among the spent groups. Time alone gives its group nothing to use before then.
-- `admit` sets its timer for exactly that long, and doesn't ask again until the timer ends. It only fails if the gate refuses or the sleep is canceled, and then it has been given no ticket. Nothing else sleeps.
 - A report adds its overrun to the next period of each group in the unit's chain that still exists, leaves their current period alone, and uses up the unit's ticket.
 - Each new period pays as much of what's owed as its quota covers, and carries the rest on. That comes to the same whether or not the group is used in between.
 - A new quota applies from the period under way, and those that have ended are settled at the old one. It creates no debt, and only pays off as much as it has room for.
@@ -49,7 +48,7 @@ These hold for any tree of groups, at any time:
 - No call changes an existing group's name, parent or period. A new ticket is never one that's in use, and no call touches another unit's ticket.
 - Each of the gate's methods calls the ledger with its own arguments. Where the time matters, it reads the clock in that call, and counts from when the gate was made.
 
-The proofs stop at the Stet library. They say nothing of a call that panics, and `admit`'s don't cover what the Rust crate answers when it asks the gate.
+The proofs stop at the Stet library. They say nothing of a call that panics, or of the sleep itself, which is in the Rust crate.
 
 ## What's only tested
 - That the gate's methods do nothing more to its ledger, and that each refusal gives the right reason.
@@ -58,6 +57,7 @@ The proofs stop at the Stet library. They say nothing of a call that panics, and
   - Its locking, and that a sleeper holds nobody up.
   - That a permit costs exactly what was reported, or what was expected if it's dropped.
   - That a sleeper is given the gate's own wait, and doesn't wake early. It also has to wake within 10 ms of the period's start in one of up to 20 tries, since a busy machine can make any one late.
+  - That 100,000 sleepers stop nobody else and are all admitted, and that a sleeper holds no thread, file or memory mapping of its own.
 
 ## What's checked at run time
 An argument that's out of range is refused. Overflow of a group's totals, and a monotonic clock that goes back past the gate's making, would abort the call and may close the gate. Overflow would take 2^63 of the largest reports.
@@ -70,7 +70,7 @@ The gate trusts what workers report, and can't stop a unit once it's admitted.
 | budget.stet | One group's quota, debt and periods |
 | ledger.stet | The tree of groups, admissions and reports |
 | harms.stet | Proofs that take several calls of the ledger |
-| workgate.stet | The exports, the clock and the sleeping |
-| hosts/rust/ | The crate that programs use, with its example and tests |
+| workgate.stet | The exports and the clock |
+| hosts/rust/ | The crate that programs use, which does the locking and sleeping, with its example and tests |
 | tests/model.tests | The slow model |
 | test/hosts.sh | Builds the library, and runs the Rust tests and the example |

@@ -6,12 +6,7 @@ import idmap { Groups, Id, IdMap, NamedIdMap }
 import ./budget { Budget, Instant, Micros, Period, Share }
 
 // Why a call was refused. A call that's refused changes nothing.
-pub type Refusal =
-  | unknown_group(Text)
-  | name_taken(Text)
-  | has_children(Text)
-  | unknown_ticket
-  | canceled
+pub type Refusal = unknown_group(Text) | name_taken(Text) | has_children(Text) | unknown_ticket
 
 Refusal is Shown {
   fn text(self) -> Text {
@@ -20,7 +15,6 @@ Refusal is Shown {
       :name_taken(name) => "there's already a group named {name}"
       :has_children(name) => "{name} can't be removed while there are groups under it"
       :unknown_ticket => "that unit wasn't admitted, or has already been reported"
-      :canceled => "the wait was canceled before the unit was admitted"
     }
   }
 }

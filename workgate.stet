@@ -1,4 +1,5 @@
-// A gate that workers await before each unit of work, which holds nested groups to their quotas.
+// A gate that holds nested groups to their quotas. It tells a worker how long to wait, and the Rust
+// crate does the sleeping.
 
 import ./budget { Instant, Micros, Share }
 import ./ledger { Decision, Ledger, Refusal, Ticket }
@@ -6,9 +7,8 @@ import ./ledger { Decision, Ledger, Refusal, Ticket }
 // A call that waits holds a stack, and a process only has room for so many. So nothing here sleeps.
 claim never uses Timer
 claim never uses tasks
-claim never uses SharedGate.try_admit except [admit]
 
-// All of a program's groups. None of its methods waits.
+// All of a program's groups.
 pub type Gate {
   ledger: Ledger,
   // The monotonic clock's reading when the gate was made, which is when every first period starts.
@@ -84,46 +84,4 @@ export fn Gate.report(edit self, ticket: Ticket, actual_micros: Micros) fails Re
   }
 
   @ledger.report(ticket, actual_micros, @now())
-}
-
-// The way to a Gate that workers share. A call keeps its handles while it waits, so if `admit`
-// were a method of Gate, one sleeping worker would stop all the others. The host provides this by
-// locking its Gate for just one call of `Gate.try_admit`.
-pub port SharedGate {
-  try_admit(group: Str, expected_micros: Micros) -> Decision fails Refusal
-}
-
-// Returns as soon as the unit is admitted. While its group has no usable time, it sleeps until the
-// limiting group's next period starts, and then asks again.
-export fn admit(group: Str, expected_micros: Micros) waits -> Ticket fails Refusal {
-  claim before SharedGate.try_admit(name, micros) { name == group and micros == expected_micros }
-  claim if succeeds {
-    last SharedGate.try_admit returned :admitted(ticket) and ticket == result
-  }
-
-  // It only gives up if the gate refuses, or if its sleep is canceled.
-  claim if fails {
-    SharedGate.try_admit failed _ or any Timer.sleep(_) returned end { end is not :woke }
-  }
-
-  claim before Timer.sleep(time) {
-    last SharedGate.try_admit returned :wait(micros) and time.micros() == micros
-  }
-
-  // No unit is charged without its worker getting the ticket.
-  claim if fails { SharedGate.try_admit never returned :admitted(_) }
-  claim before SharedGate.try_admit(_, _) { SharedGate.try_admit never returned :admitted(_) }
-
-  // It asks once, and then once more after each full sleep.
-  claim before SharedGate.try_admit(_, _) {
-    SharedGate.try_admit.calls.size == Timer.sleep.calls.size
-      and every Timer.sleep(_) returned end { end is :woke }
-  }
-
-  loop {
-    match SharedGate.try_admit(group, expected_micros) {
-      :admitted(ticket) => return ticket
-      :wait(micros) => if Timer.sleep(Int(micros) * 1us) is not :woke { fail :canceled }
-    }
-  }
 }

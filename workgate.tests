@@ -1,7 +1,20 @@
 import sim
 import tasks
 
-// Stands in for the host, which keeps one Gate for all of its workers.
+// These stand in for the Rust crate, which keeps one Gate for all of its workers.
+port SharedGate {
+  try_admit(group: Str, expected_micros: Micros) -> Decision fails Refusal
+}
+
+fn admit(group: Str, expected_micros: Micros) -> Ticket fails Refusal {
+  loop {
+    match SharedGate.try_admit(group, expected_micros) {
+      :admitted(ticket) => return ticket
+      :wait(micros) => _ = Timer.sleep(Int(micros) * 1us)
+    }
+  }
+}
+
 shared type Host { gate: Gate }
 
 Host is SharedGate {
@@ -112,10 +125,10 @@ test "a sleeper whose group is removed is told when it wakes" {
   })
 }
 
-test "a wait that's canceled charges nothing" {
+test "a wait that's given up charges nothing" {
   _ = admit("search", 30_000)
-  expect tasks.within(10ms, () => admit("search", 5000)) fails :canceled
-  _ = tasks.sleep(90ms)
+  expect SharedGate.try_admit("search", 5000) == :wait(100_000)
+  _ = tasks.sleep(100ms)
   expect SharedGate.gate.usable_micros("search") == 30_000
 }
 

@@ -1,12 +1,17 @@
 //! A gate that workers await before each unit of work, which holds nested groups to their quotas.
 //!
-//! The rules and the sleeping are in the Stet library. This crate lets threads share its gate,
-//! and ties each admitted unit to a [`Permit`].
+//! The rules are in the Stet library. This crate lets threads share its gate, sleeps for as long as
+//! the gate says, and ties each admitted unit to a [`Permit`].
 
+mod sleep;
+
+use sleep::sleep;
 use std::sync::{Arc, Mutex, MutexGuard};
-use stet_workgate::{stet, Decision, SharedGate, Ticket};
+use std::time::Duration;
+use stet_workgate::{stet, Decision, Ticket};
 
-pub use stet_workgate::stet::{block_on, ErrorKind};
+pub use sleep::block_on;
+pub use stet_workgate::stet::ErrorKind;
 pub use stet_workgate::{Refusal, Share};
 
 /// `Failed` holds a [`Refusal`]. `Call` means that an argument was out of range, or that the call
@@ -45,13 +50,16 @@ impl Gate {
 
     /// Returns at once if `group` has usable time, and otherwise sleeps until a period that does.
     /// It runs on any executor. Dropping the future gives up the wait, and charges nothing.
+    ///
+    /// # Panics
+    /// The first call that sleeps starts a thread, and panics if the system refuses it one.
     pub async fn admit(&self, group: &str, expected_micros: u64) -> Result<Permit, Error> {
-        // Starting an async call costs many times more than asking, and most units needn't wait.
-        let decision = self.lock().try_admit(group, expected_micros)?;
-        let ticket = match decision {
-            Decision::Admitted(ticket) => ticket,
-            Decision::Wait(_) => {
-                stet_workgate::admit(group, expected_micros, &mut Port(self)).await?
+        let ticket = loop {
+            // The lock is released at the end of this line, so a sleeper holds nobody up.
+            let decision = self.lock().try_admit(group, expected_micros)?;
+            match decision {
+                Decision::Admitted(ticket) => break ticket,
+                Decision::Wait(micros) => sleep(Duration::from_micros(micros)).await,
             }
         };
         Ok(Permit { gate: self.clone(), ticket: Some(ticket), expected_micros })
@@ -59,22 +67,6 @@ impl Gate {
 
     fn lock(&self) -> MutexGuard<'_, stet_workgate::Gate> {
         self.0.lock().expect("nothing panics while it holds the gate's lock")
-    }
-}
-
-/// Locks the gate each time that a waiting call asks it, and never during the sleep.
-struct Port<'a>(&'a Gate);
-
-impl SharedGate for Port<'_> {
-    fn try_admit(
-        &mut self,
-        group: String,
-        expected_micros: u64,
-    ) -> Result<Decision, stet::BoxError> {
-        self.0.lock().try_admit(&group, expected_micros).map_err(|error| match error {
-            Error::Failed(refusal) => refusal.into(),
-            Error::Call(call) => call.into(),
-        })
     }
 }
 
@@ -111,6 +103,10 @@ impl Drop for Permit {
 #[cfg(test)]
 mod tests {
     use super::*;
+    use std::future::Future;
+    use std::pin::pin;
+    use std::task::{Context, Wake, Waker};
+    use std::time::Instant;
 
     const HOUR: u64 = 3_600_000_000;
 
@@ -121,19 +117,26 @@ mod tests {
     }
 
     #[test]
-    fn the_port_passes_on_the_gates_own_wait() {
+    fn a_sleeper_is_given_the_gates_own_wait() {
+        struct Ignore;
+        impl Wake for Ignore {
+            fn wake(self: Arc<Self>) {}
+        }
+        let waker = Waker::from(Arc::new(Ignore));
         let gate = team_with(0);
-        let wait = |decision| match decision {
-            Decision::Wait(micros) => micros,
+        let wait = || match gate.lock().try_admit("team", 10).unwrap() {
+            Decision::Wait(micros) => Duration::from_micros(micros),
             Decision::Admitted(_) => panic!("a paused group was admitted"),
         };
 
-        // The wait only shrinks, so the port's has to lie between the two that are asked around it.
+        // The wait only shrinks, so the sleeper's lies between the two that are asked around it.
         for _ in 0..100 {
-            let before = wait(gate.lock().try_admit("team", 10).unwrap());
-            let passed_on = wait(Port(&gate).try_admit("team".into(), 10).unwrap());
-            let after = wait(gate.lock().try_admit("team", 10).unwrap());
-            assert!((after..=before).contains(&passed_on), "{before}, {passed_on}, {after}");
+            let mut sleeper = pin!(gate.admit("team", 10));
+            let (longest, before) = (wait(), Instant::now());
+            assert!(sleeper.as_mut().poll(&mut Context::from_waker(&waker)).is_pending());
+            let (after, shortest) = (Instant::now(), wait());
+            let time = sleep::alarm_time(&waker).unwrap();
+            assert!((before + shortest..=after + longest).contains(&time));
         }
     }
 
