@@ -1,0 +1,106 @@
+//! These check that a sleeper gets on with any executor, by giving it wakers of their own.
+
+use std::future::Future;
+use std::panic;
+use std::pin::{pin, Pin};
+use std::sync::{mpsc, Arc};
+use std::task::{Context, Wake, Waker};
+use std::time::Duration;
+use workgate::{Gate, Share};
+
+const HOUR: u64 = 3_600_000_000;
+
+/// Only a wakeup that was lost takes this long.
+const PATIENCE: Duration = Duration::from_secs(30);
+
+fn paused(period_micros: u64) -> Gate {
+    let gate = Gate::new().unwrap();
+    gate.add_group("team", None, Share { quota_micros: 0, period_micros }).unwrap();
+    gate
+}
+
+fn waker(on_wake: impl Fn() + Send + Sync + 'static) -> Waker {
+    struct Calls<F>(F);
+    impl<F: Fn() + Send + Sync + 'static> Wake for Calls<F> {
+        fn wake(self: Arc<Self>) {
+            self.0()
+        }
+    }
+    Waker::from(Arc::new(Calls(on_wake)))
+}
+
+/// Returns a waker, and a channel that gets its wakeups and closes when it's dropped.
+fn watched_waker() -> (Waker, mpsc::Receiver<()>) {
+    let (sender, wakeups) = mpsc::channel();
+    (waker(move || _ = sender.send(())), wakeups)
+}
+
+fn put_to_sleep(sleeper: Pin<&mut impl Future>, waker: Waker) {
+    assert!(sleeper.poll(&mut Context::from_waker(&waker)).is_pending());
+}
+
+#[test]
+fn a_sleeper_is_woken_through_its_latest_waker() {
+    let gate = paused(50_000);
+    let mut sleeper = pin!(gate.admit("team", 1));
+    let (latest, wakeups) = watched_waker();
+    put_to_sleep(sleeper.as_mut(), waker(|| {}));
+    put_to_sleep(sleeper.as_mut(), latest);
+    wakeups.recv_timeout(PATIENCE).unwrap();
+}
+
+#[test]
+fn a_dropped_sleeper_lets_go_of_its_waker() {
+    let gate = paused(HOUR);
+    let (waker, wakeups) = watched_waker();
+    put_to_sleep(pin!(gate.admit("team", 1)), waker);
+    assert_eq!(wakeups.try_recv(), Err(mpsc::TryRecvError::Disconnected));
+}
+
+#[test]
+fn a_waker_that_panics_stops_no_other_sleeper() {
+    let (broken_gate, gate) = (paused(1000), paused(50_000));
+    let mut broken = pin!(broken_gate.admit("team", 1));
+    put_to_sleep(broken.as_mut(), waker(|| panic::resume_unwind(Box::new("no executor"))));
+
+    let mut sleeper = pin!(gate.admit("team", 1));
+    let (waker, wakeups) = watched_waker();
+    put_to_sleep(sleeper.as_mut(), waker);
+    wakeups.recv_timeout(PATIENCE).unwrap();
+}
+
+#[test]
+fn a_waker_may_own_another_sleeper() {
+    // An executor's waker owns its task, so dropping the last one drops whatever the task awaits.
+    let owning_waker = || {
+        let mut owned = Box::pin(async { paused(HOUR).admit("team", 1).await });
+        let (inner, dropped) = watched_waker();
+        put_to_sleep(owned.as_mut(), inner);
+        (waker(move || _ = size_of_val(&owned)), dropped)
+    };
+
+    // The three wakers are dropped by being replaced, with their sleeper, and by being woken.
+    let [replaced, abandoned, woken] = [(); 3].map(|()| owning_waker());
+    let (slow, quick) = (paused(HOUR), paused(1000));
+    let mut sleeper = Box::pin(slow.admit("team", 1));
+    put_to_sleep(sleeper.as_mut(), replaced.0);
+    put_to_sleep(sleeper.as_mut(), abandoned.0);
+    drop(sleeper);
+    let mut sleeper = pin!(quick.admit("team", 1));
+    put_to_sleep(sleeper.as_mut(), woken.0);
+
+    for dropped in [replaced.1, abandoned.1, woken.1] {
+        assert_eq!(dropped.recv_timeout(PATIENCE), Err(mpsc::RecvTimeoutError::Disconnected));
+    }
+}
+
+#[test]
+fn a_paused_group_with_the_shortest_period_yields_and_is_always_woken() {
+    let gate = paused(1);
+    let mut sleeper = pin!(gate.admit("team", 1));
+    for _ in 0..2000 {
+        let (waker, wakeups) = watched_waker();
+        put_to_sleep(sleeper.as_mut(), waker);
+        wakeups.recv_timeout(PATIENCE).unwrap();
+    }
+}
