@@ -4,7 +4,7 @@
 - **What happens to the groups under one that's removed?** Moving them up would change their chains and lift a limit from them, so removing a group that has children is refused. Remove the children first.
 - **Is the part of a crossing unit that went past the quota an overrun too?** It's taken to be, and later periods pay for it. Otherwise a team could take any share it liked by declaring large units.
 - **Does a unit that finishes early get a refund?** Not in the current period, which could then admit several units past its quota. The unused time only comes off what the group would carry into the next period.
-- **Should sleepers be served in order?** The spec gives no order, so there's none. Those that wake together ask again, and the ones that miss out sleep for another period. Under a parent that's always spent, no child is promised a share. To promise one, keep the children's quotas within the parent's, with room for their crossing units.
+- **Should sleepers be served in order?** The spec gives no order, so none is promised. Those that wake together are woken longest-waiting first, but each then asks again, a newcomer may get there before them, and the ones that miss out sleep for another period. Under a parent that's always spent, no child is promised a share. To promise one, keep the children's quotas within the parent's, with room for their crossing units.
 
 ## Rules that must always hold
 1. A group's usable time is the smallest remaining quota among itself and its ancestors, and a worker is admitted at once exactly when that's above zero.

@@ -58,7 +58,7 @@ The proofs stop at the Stet library. They say nothing of a call that panics, or 
   - That a permit costs exactly what was reported, or what was expected if it's dropped.
   - That a sleeper is given the gate's own wait, and doesn't wake early. It also has to wake within 10 ms of the period's start in one of up to 20 tries, since a busy machine can make any one late.
   - That 100,000 sleepers stop nobody else and are all admitted, and that a sleeper holds no thread, file or memory mapping of its own.
-  - That a sleeper is woken even if its waker changes, or another's panics.
+  - That a sleeper is woken even if its waker changes, or another's panics, and that those who have waited longest are woken first.
 
 ## What's checked at run time
 An argument that's out of range is refused. Overflow of a group's totals, and a monotonic clock that goes back past the gate's making, would abort the call and may close the gate. Overflow would take 2^63 of the largest reports.

@@ -5,7 +5,7 @@
 
 mod sleep;
 
-use sleep::sleep;
+use sleep::Sleeper;
 use std::sync::{Arc, Mutex, MutexGuard};
 use std::time::Duration;
 use stet_workgate::{stet, Decision, Ticket};
@@ -54,12 +54,18 @@ impl Gate {
     /// # Panics
     /// The first call that sleeps starts a thread, and panics if the system refuses it one.
     pub async fn admit(&self, group: &str, expected_micros: u64) -> Result<Permit, Error> {
+        let mut sleeper = None;
         let ticket = loop {
             // The lock is released at the end of this line, so a sleeper holds nobody up.
             let decision = self.lock().try_admit(group, expected_micros)?;
             match decision {
                 Decision::Admitted(ticket) => break ticket,
-                Decision::Wait(micros) => sleep(Duration::from_micros(micros)).await,
+                Decision::Wait(micros) => {
+                    sleeper
+                        .get_or_insert_with(Sleeper::new)
+                        .sleep(Duration::from_micros(micros))
+                        .await
+                }
             }
         };
         Ok(Permit { gate: self.clone(), ticket: Some(ticket), expected_micros })

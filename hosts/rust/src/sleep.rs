@@ -14,8 +14,7 @@ use std::{mem, thread};
 #[derive(Clone, Copy, PartialEq, Eq, PartialOrd, Ord)]
 struct Alarm {
     time: Instant,
-    /// Tells apart the alarms that are set for the same time.
-    number: u64,
+    sleeper_number: u64,
 }
 
 /// Waking or dropping a waker may run any code, even another sleep's, so neither is done while
@@ -35,7 +34,7 @@ fn ringer() -> &'static thread::Thread {
 fn ring_alarms() {
     loop {
         let mut alarms = alarms();
-        let later = alarms.split_off(&Alarm { time: Instant::now(), number: u64::MAX });
+        let later = alarms.split_off(&Alarm { time: Instant::now(), sleeper_number: u64::MAX });
         let due = mem::replace(&mut *alarms, later);
         let next = alarms.first_key_value().map(|(alarm, _)| alarm.time);
         drop(alarms);
@@ -46,22 +45,38 @@ fn ring_alarms() {
                 None => thread::park(),
             }
         }
-        for waker in due.into_values() {
+
+        // The alarms for one period differ by how quickly each was set, which favors the worker
+        // that has just been running. So they ring in the order that the waits began.
+        let mut due = Vec::from_iter(due);
+        due.sort_unstable_by_key(|(alarm, _)| alarm.sleeper_number);
+        for (_, waker) in due {
             // A waker may panic once its executor has shut down. The others still have to be woken.
             let _ = panic::catch_unwind(AssertUnwindSafe(|| waker.wake()));
         }
     }
 }
 
-/// Ends once `length` has passed, and never earlier. However short that is, it yields once, so that
-/// a paused group with a tiny period can't keep its executor's thread.
-pub fn sleep(length: Duration) -> Sleep {
-    static COUNT: AtomicU64 = AtomicU64::new(0);
-    let time = Instant::now() + length;
-    Sleep { alarm: Alarm { time, number: COUNT.fetch_add(1, Ordering::Relaxed) }, is_set: false }
+/// One worker's wait, which may take several sleeps. A later one has a higher number.
+pub struct Sleeper {
+    number: u64,
 }
 
-pub struct Sleep {
+impl Sleeper {
+    pub fn new() -> Sleeper {
+        static COUNT: AtomicU64 = AtomicU64::new(0);
+        Sleeper { number: COUNT.fetch_add(1, Ordering::Relaxed) }
+    }
+
+    /// Returns once `length` has passed, and never earlier. However short that is, it yields once,
+    /// so that a paused group with a tiny period can't keep its executor's thread.
+    pub async fn sleep(&mut self, length: Duration) {
+        let alarm = Alarm { time: Instant::now() + length, sleeper_number: self.number };
+        Sleep { alarm, is_set: false }.await
+    }
+}
+
+struct Sleep {
     alarm: Alarm,
     is_set: bool,
 }

@@ -104,3 +104,24 @@ fn a_paused_group_with_the_shortest_period_yields_and_is_always_woken() {
         wakeups.recv_timeout(PATIENCE).unwrap();
     }
 }
+
+#[test]
+fn those_that_have_waited_longest_are_woken_first() {
+    let order_of_waking = || {
+        let gate = paused(50_000);
+        let mut sleepers: Vec<_> = (0..50).map(|_| Box::pin(gate.admit("team", 1))).collect();
+        let (sender, wakeups) = mpsc::channel();
+        let mut sleep_a_period = |order_of_asking: Vec<usize>| -> Vec<usize> {
+            for at in order_of_asking {
+                let sender = sender.clone();
+                put_to_sleep(sleepers[at].as_mut(), waker(move || _ = sender.send(at)));
+            }
+            (0..50).map(|_| wakeups.recv_timeout(PATIENCE).unwrap()).collect()
+        };
+        sleep_a_period((0..50).collect());
+        sleep_a_period((0..50).rev().collect())
+    };
+
+    // On a busy machine, a sleeper may be held up between asking and setting its alarm.
+    assert!((0..20).any(|_| order_of_waking().is_sorted()));
+}
