@@ -147,6 +147,15 @@ mod tests {
     }
 
     #[test]
+    fn a_sleep_that_is_already_over_still_yields() {
+        let mut sleeper = Sleeper::new();
+        let mut sleep = pin!(sleeper.sleep(Duration::ZERO));
+        let mut context = Context::from_waker(Waker::noop());
+        assert!(sleep.as_mut().poll(&mut context).is_pending());
+        assert!(sleep.as_mut().poll(&mut context).is_ready());
+    }
+
+    #[test]
     fn a_dropped_permit_leaves_no_unit_running() {
         let gate = team_with(100);
         let permit = block_on(gate.admit("team", 10)).unwrap();

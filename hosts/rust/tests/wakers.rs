@@ -5,7 +5,7 @@ use std::panic;
 use std::pin::{pin, Pin};
 use std::sync::{mpsc, Arc};
 use std::task::{Context, Wake, Waker};
-use std::time::Duration;
+use std::time::{Duration, Instant};
 use workgate::{Gate, Share};
 
 const HOUR: u64 = 3_600_000_000;
@@ -47,6 +47,17 @@ fn a_sleeper_is_woken_through_its_latest_waker() {
     put_to_sleep(sleeper.as_mut(), waker(|| {}));
     put_to_sleep(sleeper.as_mut(), latest);
     wakeups.recv_timeout(PATIENCE).unwrap();
+}
+
+#[test]
+fn a_waker_is_not_woken_before_the_period_starts() {
+    let start = Instant::now() - Duration::from_micros(1); // The gate rounds its start down.
+    let gate = paused(50_000);
+    let mut sleeper = pin!(gate.admit("team", 1));
+    let (waker, wakeups) = watched_waker();
+    put_to_sleep(sleeper.as_mut(), waker);
+    wakeups.recv_timeout(PATIENCE).unwrap();
+    assert!(start.elapsed() >= Duration::from_millis(50));
 }
 
 #[test]
