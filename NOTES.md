@@ -3,8 +3,11 @@
 ## Open questions
 - **What happens to the groups under one that's removed?** Moving them up would change their chains and lift a limit from them, so removing a group that has children is refused. Remove the children first.
 - **Is the part of a crossing unit that went past the quota an overrun too?** It's taken to be, and later periods pay for it. Otherwise a team could take any share it liked by declaring large units.
-- **Does a unit that finishes early get a refund?** Not in the current period, which could then admit several units past its quota. The unused time only comes off what the group would carry into the next period.
-- **Should sleepers be served in order?** The spec gives no order, so none is promised. Those that wake together are woken longest-waiting first, but each then asks again, a newcomer may get there before them, and the ones that miss out sleep for another period. Under a parent that's always spent, no child is promised a share. To promise one, keep the children's quotas within the parent's, with room for their crossing units.
+- **Does a unit that finishes early get a refund?** Not in the current period, which could then admit several units past its quota. The unused time only comes off the debt that the group has in the period of the report, and not off an overrun that's reported in that same period.
+- **Should one unit's unused time pay off another's debt?** It does, since a group has just one debt. So an early finish that's reported a period late can cancel another unit's overrun, and a team can save up quota by holding permits and then reporting 0. It still gets no more than its share over time. The alternative is that unused time only cancels the debt that its own unit made.
+- **Should a brief raise of a quota wipe out debt?** It does. Raising a quota pays off debt at once, and lowering it again, even in the same period, doesn't bring that back. The alternative is to settle debt only when the period ends, at the quota that it then has.
+- **Should an overrun count against the period under way?** The spec says the next one, so a group whose units are expected to cost 0 is admitted without limit until its period ends, and pays later. Its ancestors pay too, which stops its siblings meanwhile.
+- **Should sleepers be served in order?** The spec gives no order, so none is promised. Those that wake together are woken longest-waiting first, but each then asks again, a newcomer may get there before them, and the ones that miss out sleep for another period. Under a parent that's spent, no child is promised a share. It helps to give the children the parent's period, and quotas that add up to less than its own, but one child's long unit still stops the others until the parent has paid for it.
 
 ## Rules that must always hold
 1. A group's usable time is the smallest remaining quota among itself and its ancestors, and a worker is admitted at once exactly when that's above zero.
@@ -12,7 +15,7 @@
 3. A sleeping worker wakes at the start of the limiting ancestor's next period, never earlier.
 4. An overrun is charged once, against the next period of the group and of each ancestor.
 5. Removing a group gives nobody any time, and leaves every other group's ancestors as they were.
-6. A sleeping worker holds up no other worker and no admin.
+6. Sleeping workers, however many, hold up no other worker and no admin.
 
 ## Other rules
 - A group has a name that's unique in its gate, and there can be several groups with no parent.

@@ -41,7 +41,7 @@ These hold for any tree of groups, at any time:
 - Usable time is the smallest remaining quota among a group and its ancestors. A unit is admitted exactly when none of them is spent, and is then charged once to each of them, and to no other group.
 - Leaving out the newest unit, the expected costs that a group has admitted in a period are below its quota at the time. The part of a unit that goes past the quota becomes debt.
 - A worker that has to wait is told to sleep until the latest next period among the spent groups. Time alone gives its group nothing to use before then.
-- A report adds its overrun to the next period of each group in the unit's chain that still exists, leaves their current period alone, and uses up the unit's ticket.
+- A report adds its overrun to the next period of each group in the unit's chain that still exists, leaves their current period alone, and uses up the unit's ticket. If the unit finished early, its unused time comes off their debt when the period ends, whichever unit made that debt.
 - Each new period pays as much of what's owed as its quota covers, and carries the rest on. That comes to the same whether or not the group is used in between.
 - A new quota applies from the period under way, and those that have ended are settled at the old one. It creates no debt, and only pays off as much as it has room for.
 - Removing a group changes no other group's budget, usable time or chain of ancestors, and no link leads to a removed group. A removed group's unit credits no one with its unused time.
@@ -61,7 +61,7 @@ The proofs stop at the Stet library. They say nothing of a call that panics, or 
   - That a sleeper is woken even if its waker changes, or another's panics, and that those who have waited longest are woken first.
 
 ## What's checked at run time
-An argument that's out of range is refused. Overflow of a group's totals, and a monotonic clock that goes back past the gate's making, would abort the call and may close the gate. Overflow would take 2^63 of the largest reports.
+An argument that's out of range is refused. Overflow of a group's totals, and a monotonic clock that goes back past the gate's making, would abort the call and may close the gate, as may running out of memory. Overflow would take 2^63 of the largest reports. If the system refuses the thread that wakes sleepers, `admit` panics.
 
 The gate trusts what workers report, and can't stop a unit once it's admitted.
 

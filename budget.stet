@@ -4,7 +4,7 @@
 // A length of time in microseconds.
 pub type Micros = u64
 
-// The length of a period in microseconds. The upper limit is the longest that a timer can sleep.
+// The length of a period in microseconds. The upper limit is over 36,000 years.
 pub type Period = u64 where 1 <= it <= 1 << 60
 
 // A time since the gate was made. The upper limit is the monotonic clock's.
