@@ -1,6 +1,6 @@
 # workgate
 
-A gate that a Rust worker awaits before each unit of work. Groups are nested, and each has a quota of time in every period, such as 30 ms in each 100 ms. A worker is admitted at once if its group and all of that group's ancestors have quota left, and otherwise it sleeps until the limiting one's next period. Groups can be added and removed, and quotas changed, while workers run. NOTES.md has the exact rules, and the open questions about them.
+A gate that a Rust worker awaits before each unit of work. Groups are nested, and each has a quota of time in every period, such as 30 ms in each 100 ms. A worker is admitted at once if its group and all of that group's ancestors have quota left, and otherwise it sleeps until the limiting one's next period. Groups can be added and removed, and quotas changed, while workers run. NOTES.md has the exact rules.
 
 ## Using it
 Build the library, and try the example, in which two teams share a company's quota:
