@@ -4,11 +4,19 @@
 //! the gate says, and ties each admitted unit to a [`Permit`].
 
 mod sleep;
+#[cfg(test)]
+mod spy;
+#[cfg(test)]
+mod wait_tests;
 
-use sleep::Sleeper;
 use std::sync::{Arc, Mutex, MutexGuard};
 use std::time::Duration;
 use stet_workgate::{stet, Decision, Ticket};
+
+#[cfg(test)]
+use spy::{Sleeper, StetGate};
+#[cfg(not(test))]
+use {sleep::Sleeper, stet_workgate::Gate as StetGate};
 
 pub use sleep::block_on;
 pub use stet_workgate::stet::ErrorKind;
@@ -20,12 +28,12 @@ pub type Error = stet::Error<Refusal>;
 
 /// A tree of groups and their quotas. A clone refers to the same gate.
 #[derive(Clone, Debug)]
-pub struct Gate(Arc<Mutex<stet_workgate::Gate>>);
+pub struct Gate(Arc<Mutex<StetGate>>);
 
 impl Gate {
     /// Makes a gate with no groups. Every group's periods are counted from this moment.
     pub fn new() -> Result<Gate, Error> {
-        Ok(Gate(Arc::new(Mutex::new(stet_workgate::Gate::new()?))))
+        Ok(Gate(Arc::new(Mutex::new(StetGate::new()?))))
     }
 
     /// Adds a group under `parent`, or at the top if that's `None`.
@@ -71,7 +79,7 @@ impl Gate {
         Ok(Permit { gate: self.clone(), ticket: Some(ticket), expected_micros })
     }
 
-    fn lock(&self) -> MutexGuard<'_, stet_workgate::Gate> {
+    fn lock(&self) -> MutexGuard<'_, StetGate> {
         self.0.lock().expect("nothing panics while it holds the gate's lock")
     }
 }
