@@ -75,6 +75,21 @@ fn a_permit_that_is_dropped_costs_what_was_expected() {
 }
 
 #[test]
+fn a_new_quota_is_exactly_what_was_given_and_zero_pauses_a_group() {
+    let gate = nested(share(1000, HOUR), share(1000, HOUR));
+    gate.set_quota("team", 0).unwrap();
+    assert_eq!(gate.usable_micros("team").unwrap(), 0);
+    assert!(!is_ready(pin!(gate.admit("team", 1))));
+    gate.set_quota("team", 500).unwrap();
+    assert_eq!(gate.usable_micros("team").unwrap(), 500);
+
+    for quota_micros in [0, 1, 999, HOUR + 1, u64::MAX - 1, u64::MAX] {
+        gate.set_quota("company", quota_micros).unwrap();
+        assert_eq!(gate.usable_micros("company").unwrap(), quota_micros);
+    }
+}
+
+#[test]
 fn a_sleeper_holds_nobody_up_and_is_charged_nothing_if_dropped() {
     let gate = nested(share(100, HOUR), share(0, HOUR));
     let mut sleeper = Box::pin(gate.admit("team", 10));
@@ -109,6 +124,17 @@ fn a_sleeper_is_told_if_its_group_was_removed() {
     assert!(
         matches!(block_on(sleeper), Err(Error::Failed(Refusal::UnknownGroup(name))) if name == "team")
     );
+}
+
+#[test]
+fn a_sleeper_joins_a_new_group_that_takes_its_groups_name() {
+    let gate = nested(share(100, HOUR), share(0, 5000));
+    let mut sleeper = pin!(gate.admit("team", 10));
+    assert!(!is_ready(sleeper.as_mut()));
+    gate.remove_group("team").unwrap();
+    gate.add_group("team", None, share(50, HOUR)).unwrap();
+    block_on(sleeper).unwrap().report(10).unwrap();
+    assert_eq!(["team", "company"].map(|name| gate.usable_micros(name).unwrap()), [40, 100]);
 }
 
 #[test]

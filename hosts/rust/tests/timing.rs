@@ -2,7 +2,7 @@
 //! only repeated if it was late, which a busy machine can cause. A wrong charge or an early wake
 //! fails at once.
 
-use std::future::Future;
+use std::future::{poll_fn, Future};
 use std::panic;
 use std::pin::pin;
 use std::task::{Context, Waker};
@@ -11,6 +11,7 @@ use std::time::{Duration, Instant};
 use workgate::{block_on, Gate, Permit, Share};
 
 const QUOTA: u64 = 1000;
+const HALF_SECOND: Duration = Duration::from_millis(500);
 
 /// A gate, and the two moments between which its first period began.
 struct TimedGate {
@@ -26,6 +27,14 @@ impl TimedGate {
         TimedGate { gate, earliest, latest: Instant::now() }
     }
 
+    /// Returns a gate in which "team" is under "company", and both have this share.
+    fn nested(quota_micros: u64, period: Duration) -> TimedGate {
+        let timed = TimedGate::new();
+        timed.add_group("company", None, quota_micros, period);
+        timed.add_group("team", Some("company"), quota_micros, period);
+        timed
+    }
+
     fn add_group(&self, name: &str, parent: Option<&str>, quota_micros: u64, period: Duration) {
         let period_micros = period.as_micros().try_into().unwrap();
         self.gate.add_group(name, parent, Share { quota_micros, period_micros }).unwrap();
@@ -34,6 +43,24 @@ impl TimedGate {
     fn sleep_until(&self, age: Duration) {
         thread::sleep(age.saturating_sub(self.latest.elapsed()));
     }
+
+    /// Sleeps until a period of a nested gate starts, and returns the usable time that team and
+    /// company both have in it. Returns `None` if that period may already have ended.
+    fn usable_in(&self, number: u32, period: Duration) -> Option<u64> {
+        self.sleep_until(period * number);
+        let [team, company] =
+            ["team", "company"].map(|name| self.gate.usable_micros(name).unwrap());
+        (self.earliest.elapsed() < period * (number + 1)).then(|| {
+            assert_eq!(team, company);
+            team
+        })
+    }
+}
+
+/// Repeats a run until it returns something. A fault in the gate makes every run late, and a busy
+/// machine only some of them.
+fn on_time<T>(run: impl Fn() -> Option<T>) -> T {
+    (0..20).find_map(|_| run()).expect("every run was late")
 }
 
 /// Admits one unit in period 0 and finishes it there. Returns what periods 0, 1 and 2 were charged.
@@ -90,6 +117,32 @@ fn a_worker_that_panics_is_charged_what_was_expected_and_the_gate_carries_on() {
     assert_eq!(charges(1600, crash), [1000, 600, 0]);
 }
 
+/// Has a worker sleep through a spent period 0, and drop its permit as soon as it gets it. Returns
+/// the usable time in periods 1 and 2.
+fn usable_after_a_sleeper_drops(expected_micros: u64) -> [u64; 2] {
+    on_time(|| {
+        let timed = TimedGate::nested(1_000_000, HALF_SECOND);
+        block_on(timed.gate.admit("team", 1_000_000)).unwrap().report(1_000_000).unwrap();
+        assert_eq!(timed.usable_in(0, HALF_SECOND)?, 0);
+
+        drop(block_on(timed.gate.admit("team", expected_micros)).unwrap());
+        if timed.earliest.elapsed() >= HALF_SECOND + Duration::from_millis(100) {
+            return None;
+        }
+        Some([timed.usable_in(1, HALF_SECOND)?, timed.usable_in(2, HALF_SECOND)?])
+    })
+}
+
+#[test]
+fn a_unit_is_not_charged_for_its_sleep() {
+    assert_eq!(usable_after_a_sleeper_drops(100_000), [900_000, 1_000_000]);
+}
+
+#[test]
+fn a_unit_that_slept_first_still_pays_its_whole_estimate() {
+    assert_eq!(usable_after_a_sleeper_drops(1_600_000), [0, 400_000]);
+}
+
 /// Has a worker ask partway through its company's spent period, while another sleeps for an hour.
 /// Returns how long after the start of the company's next period it was admitted.
 fn lateness() -> Duration {
@@ -120,6 +173,31 @@ fn a_sleeper_wakes_at_the_start_of_the_period() {
         seen.push(late);
     }
     panic!("the sleeper was late every time, by {seen:?}");
+}
+
+#[test]
+fn a_sleeper_that_has_to_sleep_again_wakes_at_the_start_of_each_period() {
+    let period = Duration::from_millis(100);
+    on_time(|| {
+        let timed = TimedGate::nested(1000, period);
+        block_on(timed.gate.admit("team", 2000)).unwrap().report(2000).unwrap();
+
+        let mut worker = pin!(timed.gate.admit("team", 1));
+        let mut polls = Vec::new();
+        let permit = block_on(poll_fn(|context| {
+            polls.push(timed.earliest.elapsed());
+            worker.as_mut().poll(context)
+        }));
+        assert!(timed.earliest.elapsed() >= period * 2, "the sleeper was admitted early");
+        permit.unwrap().report(1).unwrap();
+
+        // It's polled when it's first asked for, and then each time that it's woken.
+        let is_on_time = |(number, time): (u32, &Duration)| {
+            let late = time.checked_sub(period * number).expect("the sleeper woke early");
+            late < Duration::from_millis(10)
+        };
+        ((0..).zip(&polls).all(is_on_time) && polls.len() == 3).then_some(())
+    });
 }
 
 #[test]
