@@ -19,7 +19,7 @@ Refusal is Shown {
   }
 }
 
-// Stands for an admitted unit until it's reported.
+// Stands for an admitted unit until it's reported or abandoned.
 pub type Ticket = distinct u64
 
 // A unit is either admitted, or told how many microseconds to wait before it asks again.
@@ -33,7 +33,7 @@ type Group {
 
 // A unit that has been admitted and not yet reported. It keeps its own copy of its group's chain,
 // so that the ancestors can still be charged if the group is removed.
-type Unit { chain: List<Id<Group>>, expected: Micros }
+type Unit { chain: List<Id<Group>>, expected: Micros, admitted_at: Instant }
   claim @chain.size > 0 and is_distinct(@chain)
 
 spec fn is_distinct(ids: [Id<Group>]) -> Bool {
@@ -67,7 +67,7 @@ pub type Ledger {
   claim every pub method except [add_group, remove_group] {
     every name: Text { @groups.find(name) == (old @groups).find(name) }
   }
-  claim every pub method except [try_admit, report] { identical(@running, old @running) }
+  claim every pub method except [try_admit, report, abandon] { identical(@running, old @running) }
 
 pub fn Ledger.new() -> Ledger {
   claim every name: Text { not result.has(name) }
@@ -270,7 +270,10 @@ pub fn Ledger.try_admit(edit self, name: Str, expected: Micros, now: Instant) ->
   claim if fails or result is :wait(_) { identical(self, before) }
   claim if succeeds and result is :wait(wait) { before.is_limiting_wait(wait, groups, now) }
   claim if succeeds and result is :admitted(ticket) {
-    @unit(ticket) is some(unit) and unit.chain == groups and unit.expected == expected
+    @unit(ticket) is some(unit)
+      and unit.chain == groups
+      and unit.expected == expected
+      and unit.admitted_at == now
   }
 
   claim if succeeds and result is :admitted(ticket) {
@@ -312,7 +315,7 @@ pub fn Ledger.try_admit(edit self, name: Str, expected: Micros, now: Instant) ->
     group.budget.charge(expected)
   }
 
-  :admitted(Ticket(@running.add(Unit { chain, expected }).number()))
+  :admitted(Ticket(@running.add(Unit { chain, expected, admitted_at: now }).number()))
 }
 
 // True if a group has been charged `expected` more than it had `before`, and nothing else.
@@ -372,6 +375,36 @@ pub fn Ledger.report(edit self, ticket: Ticket, actual: Micros, now: Instant) fa
     group.budget = group.budget.as_of(now)
     group.budget.report(unit.expected, taken)
   }
+}
+
+// Returns the larger of a unit's estimate and the time since it was admitted.
+fn Unit.cost_if_abandoned(self, now: Instant) -> Micros {
+  claim result >= @expected and result >= now - @admitted_at
+  claim result == @expected or result == now - @admitted_at
+
+  u64(max(i128(@expected), i128(now - @admitted_at)))
+}
+
+// Ends a unit that will never be reported, as if it had reported what that costs.
+pub fn Ledger.abandon(edit self, ticket: Ticket, now: Instant) fails Refusal {
+  spec before = old self
+
+  claim succeeds == (before.unit(ticket) is not none) and @unit(ticket) is none
+  claim if fails { identical(self, before) }
+  claim @keeps_other_tickets(ticket, before)
+  claim if before.unit(ticket) is some(unit) {
+    every id: Id<Group> {
+      if unit.chain.has(id) and before.groups.has(id) {
+        @is_settled(id, unit, unit.cost_if_abandoned(now), before, now)
+      } else {
+        @keeps(id, before)
+      }
+    }
+  }
+
+  unit = @unit(ticket) else fail :unknown_ticket
+  cost = unit.cost_if_abandoned(now)
+  @report(ticket, cost, now)
 }
 
 // True if a group's current period is as it was `before`, and its next one has the unit's overrun.

@@ -148,3 +148,45 @@ test "a removed group's overrun goes to its ancestors, and not to a group that t
   ledger.report(ticket, 45, 45)
   expect ledger.all_usable(100) == [15, 80, 15, 15]
 }
+
+// Returns the usable time of team in the first three periods, after a unit that's admitted at 1000
+// and abandoned `held` later. Its company has to have the same.
+fn usable_after_abandoning(expected: Micros, held: Int) -> List<Micros> {
+  share = Share { quota_micros: 1_000_000, period_micros: 500_000 }
+  var ledger = Ledger()
+  ledger.add_group("company", none, share)
+  ledger.add_group("team", "company", share)
+  ledger.abandon(ledger.admit("team", expected, 1000), 1000 + held)
+
+  [499_999, 500_000, 1_000_000].map(now => {
+    expect ledger.usable("company", now) == ledger.usable("team", now)
+    ledger.usable("team", now)
+  })
+}
+
+test "an abandoned unit costs the time that it was held, if that's more than its estimate" {
+  expect usable_after_abandoning(2000, 50_000) == [998_000, 952_000, 1_000_000]
+  expect usable_after_abandoning(2000, 2001) == [998_000, 999_999, 1_000_000]
+  expect usable_after_abandoning(0, 1) == [1_000_000, 999_999, 1_000_000]
+}
+
+test "an abandoned unit never costs less than its estimate" {
+  expect usable_after_abandoning(2000, each(0, 1999, 2000)) == [998_000, 1_000_000, 1_000_000]
+  expect usable_after_abandoning(1_600_000, 0) == [0, 400_000, 1_000_000]
+  expect usable_after_abandoning(u64.max_value(), 50_000) == [0, 0, 0]
+}
+
+test "a unit that's abandoned periods later is charged against the periods after that" {
+  var ledger = company()
+  ledger.abandon(ledger.admit("ads", 10, 90), 220)
+  expect [220, 300, 400, 500, 600].map(now => ledger.usable("ads", now)) == [50, 0, 0, 30, 50]
+}
+
+test "a removed group's abandoned unit is charged to the ancestors that remain" {
+  var ledger = company()
+  ticket = ledger.admit("ads", 10, 0)
+  ledger.remove_group("ads")
+  ledger.add_group("ads", none, per_hundred(80))
+  ledger.abandon(ticket, 45)
+  expect ledger.all_usable(100) == [15, 80, 15, 15]
+}

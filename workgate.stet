@@ -85,3 +85,12 @@ export fn Gate.report(edit self, ticket: Ticket, actual_micros: Micros) fails Re
 
   @ledger.report(ticket, actual_micros, @now())
 }
+
+// Ends a unit that has no report. It costs its estimate, or the time since its admission if that's
+// more.
+export fn Gate.abandon(edit self, ticket: Ticket) fails Refusal {
+  claim Ledger.abandon.calls.size == 1 and succeeds == (Ledger.abandon returned _)
+  claim before Ledger.abandon(_, abandoned, now) { abandoned == ticket and (old self).is_now(now) }
+
+  @ledger.abandon(ticket, @now())
+}

@@ -27,6 +27,8 @@ fn Host.report(edit self, ticket: Ticket, actual: Micros) fails Refusal {
   @gate.report(ticket, actual)
 }
 
+fn Host.abandon(edit self, ticket: Ticket) fails Refusal { @gate.abandon(ticket) }
+
 fn Host.set_quota(edit self, name: Str, quota: Micros) fails Refusal {
   @gate.set_quota(name, quota)
 }
@@ -146,4 +148,25 @@ test "workers that race are all admitted, and never past a quota" {
 
     expect times.count(time => time == 0s) == 10
   })
+}
+
+test "a team whose long units fail gets no more than its share" {
+  taken = tasks.map_index(4, _ => {
+    var total = 0s, units = 0
+    while elapsed() < 20s {
+      ticket = admit("search", 2000)
+      units += 1
+      has_failed = units % 10 == 0
+      time = if has_failed { 50ms } else { 2ms }
+      _ = tasks.sleep(time)
+      total += time
+      if has_failed { SharedGate.abandon(ticket) } else { SharedGate.report(ticket, 2000) }
+    }
+
+    total.ms()
+  })
+
+  // Each worker's last failure may still be unpaid.
+  share_ms = (elapsed() / 100ms + 1) * 30
+  expect 6000 <= taken.sum() <= share_ms + 4 * 50
 }

@@ -30,6 +30,8 @@ type Step =
   | admit(Name, Time)
   | report(u8, Time)
   | report_again(u8, Time)
+  | abandon(u8)
+  | abandon_again(u8)
   | pass(Time)
 
 // A group stays in the model's list after it's removed, so a position always means one group.
@@ -45,7 +47,7 @@ type Team {
   unused: Int = 0,
 }
 
-type Running { ticket: Ticket, team: Int, expected: Int }
+type Running { ticket: Ticket, team: Int, expected: Int, held: Int = 0 }
 
 type Model {
   now: Int = 0,
@@ -72,6 +74,7 @@ fn Model.cover(edit self) {
 
 fn Model.tick(edit self) {
   @now += 1
+  for edit unit in @running { unit.held += 1 }
   for edit team in @teams {
     if @now % team.period != 0 { continue }
     charged = max(team.charged - team.covered - team.unused, 0) + team.overrun
@@ -90,6 +93,14 @@ fn Model.wait(self, team: Int) -> Int {
   }
 
   wait
+}
+
+fn Model.settle(edit self, unit: Running, actual: Int) {
+  @reported.push(unit.ticket)
+  for each in @chain(unit.team) {
+    @teams[each].overrun += max(actual - unit.expected, 0)
+    if @teams[unit.team].name is not none { @teams[each].unused += max(unit.expected - actual, 0) }
+  }
 }
 
 // Takes a step in both, and expects the same answer.
@@ -148,18 +159,22 @@ fn Model.step(edit self, edit gate: Gate, step: Step) {
       if @running.is_empty() { return }
       unit = @running.remove(Int(which) % @running.size)
       gate.report(unit.ticket, u64(actual))
-      @reported.push(unit.ticket)
-      for each in @chain(unit.team) {
-        @teams[each].overrun += max(actual - unit.expected, 0)
-        if @teams[unit.team].name is not none {
-          @teams[each].unused += max(unit.expected - actual, 0)
-        }
-      }
+      @settle(unit, actual)
     }
     :report_again(which, actual) => {
       if @reported.is_empty() { return }
       ticket = @reported[Int(which) % @reported.size]
       expect gate.report(ticket, u64(actual)) fails :unknown_ticket
+    }
+    :abandon(which) => {
+      if @running.is_empty() { return }
+      unit = @running.remove(Int(which) % @running.size)
+      gate.abandon(unit.ticket)
+      @settle(unit, max(unit.expected, unit.held))
+    }
+    :abandon_again(which) => {
+      if @reported.is_empty() { return }
+      expect gate.abandon(@reported[Int(which) % @reported.size]) fails :unknown_ticket
     }
     :pass(time) => for _ in 0..time {
       @tick()
