@@ -76,7 +76,7 @@ impl Gate {
                 }
             }
         };
-        Ok(Permit { gate: self.clone(), ticket: Some(ticket), expected_micros })
+        Ok(Permit { gate: self.clone(), ticket: Some(ticket) })
     }
 
     fn lock(&self) -> MutexGuard<'_, StetGate> {
@@ -84,33 +84,29 @@ impl Gate {
     }
 }
 
-/// Leave to run one unit. If it's dropped without a report, the unit costs what was expected.
+/// Leave to run one unit. If it's dropped without a report, the unit costs the larger of its
+/// estimate and the time since it was admitted. So if there's nothing to do, report 0.
 #[derive(Debug)]
 #[must_use = "report how long the unit took"]
 pub struct Permit {
     gate: Gate,
     ticket: Option<Ticket>,
-    expected_micros: u64,
 }
 
 impl Permit {
     /// Reports how long the unit took. Any overrun is charged against the next period.
     pub fn report(mut self, actual_micros: u64) -> Result<(), Error> {
-        self.finish(actual_micros)
-    }
-
-    fn finish(&mut self, actual_micros: u64) -> Result<(), Error> {
-        match self.ticket.take() {
-            Some(ticket) => self.gate.lock().report(ticket, actual_micros),
-            None => Ok(()),
-        }
+        let ticket = self.ticket.take().expect("a permit has its ticket until it's reported");
+        self.gate.lock().report(ticket, actual_micros)
     }
 }
 
 impl Drop for Permit {
     fn drop(&mut self) {
-        // This only fails if an earlier call lost the gate, and then every other call says so.
-        let _ = self.finish(self.expected_micros);
+        if let Some(ticket) = self.ticket {
+            // This only fails if an earlier call lost the gate, and then every other call says so.
+            let _ = self.gate.lock().abandon(ticket);
+        }
     }
 }
 

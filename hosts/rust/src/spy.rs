@@ -17,6 +17,7 @@ pub enum Event {
     Slept(Duration),
     Woke,
     Reported(Ticket, u64),
+    Abandoned(Ticket),
 }
 
 thread_local! {
@@ -50,6 +51,11 @@ impl StetGate {
     pub fn report(&mut self, ticket: Ticket, actual_micros: u64) -> Result<(), Error> {
         record(Event::Reported(ticket, actual_micros));
         self.0.report(ticket, actual_micros)
+    }
+
+    pub fn abandon(&mut self, ticket: Ticket) -> Result<(), Error> {
+        record(Event::Abandoned(ticket));
+        self.0.abandon(ticket)
     }
 }
 

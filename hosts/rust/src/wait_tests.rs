@@ -75,6 +75,19 @@ fn a_worker_asks_once_after_each_sleep_and_is_charged_once_for_its_own_permit() 
 }
 
 #[test]
+fn a_permit_that_is_dropped_after_any_wait_is_abandoned_once() {
+    for_each_wait(|gate, expected_micros, sleeps| {
+        let mut worker = pin!(gate.admit("team", expected_micros));
+        check_sleeps(worker.as_mut(), expected_micros, sleeps);
+        gate.set_quota("team", 1).unwrap();
+
+        let ticket = block_on(worker).unwrap().ticket.unwrap();
+        let admitted = asked(expected_micros, Some(Decision::Admitted(ticket)));
+        assert_eq!(take_events(), [Event::Woke, admitted, Event::Abandoned(ticket)]);
+    });
+}
+
+#[test]
 fn a_worker_that_need_not_wait_asks_once_and_never_sleeps() {
     let gate = Gate::new().unwrap();
     gate.add_group("team", None, Share { quota_micros: 100, period_micros: HOUR }).unwrap();

@@ -66,7 +66,7 @@ fn later_periods_pay_for_an_overrun() {
 }
 
 #[test]
-fn a_permit_that_is_dropped_costs_what_was_expected() {
+fn a_permit_that_is_dropped_costs_at_least_what_was_expected() {
     let start = Instant::now();
     let gate = nested(share(1000, 50_000), share(1000, 50_000));
     drop(block_on(gate.admit("team", 3000)).unwrap());

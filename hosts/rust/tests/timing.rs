@@ -3,6 +3,7 @@
 //! fails at once.
 
 use std::future::{poll_fn, Future};
+use std::ops::RangeInclusive;
 use std::panic;
 use std::pin::pin;
 use std::task::{Context, Waker};
@@ -11,6 +12,7 @@ use std::time::{Duration, Instant};
 use workgate::{block_on, Gate, Permit, Share};
 
 const QUOTA: u64 = 1000;
+const FIFTY_MS: Duration = Duration::from_millis(50);
 const HALF_SECOND: Duration = Duration::from_millis(500);
 
 /// A gate, and the two moments between which its first period began.
@@ -99,22 +101,70 @@ fn finishing_early_only_comes_off_what_would_be_carried() {
     assert_eq!(charges(1600, report(1250)), [1000, 250, 0]);
 }
 
-#[test]
-fn a_dropped_permit_costs_neither_more_nor_less_than_was_expected() {
-    assert_eq!(charges(400, drop), [400, 0, 0]);
-    assert_eq!(charges(1600, drop), [1000, 600, 0]);
+fn crash(permit: Permit) {
+    let worker = thread::spawn(move || {
+        let _permit = permit;
+        panic::resume_unwind(Box::new("the unit crashed"));
+    });
+    assert!(worker.join().is_err());
+}
+
+/// Admits one unit in period 0, holds its permit for `hold`, and finishes it there. Returns the
+/// usable time in periods 0, 1 and 2, and the least and most that the permit may have been held.
+fn usable_after_holding(
+    expected_micros: u64,
+    hold: Duration,
+    finish: impl Fn(Permit),
+) -> ([u64; 3], RangeInclusive<u64>) {
+    let micros_since = |start: Instant| u64::try_from(start.elapsed().as_micros()).unwrap();
+    on_time(|| {
+        let timed = TimedGate::nested(1_000_000, HALF_SECOND);
+        let asked = Instant::now();
+        let permit = block_on(timed.gate.admit("team", expected_micros)).unwrap();
+        let admitted = Instant::now();
+        thread::sleep(hold);
+        let least = micros_since(admitted);
+        finish(permit);
+        let most = micros_since(asked) + 1; // The gate rounds the time of admission down.
+
+        let usable = |number| timed.usable_in(number, HALF_SECOND);
+        Some(([usable(0)?, usable(1)?, usable(2)?], least..=most))
+    })
+}
+
+fn check_that_it_pays_for_its_time(finish: fn(Permit)) {
+    let ([first, second, third], held) = usable_after_holding(2000, FIFTY_MS, finish);
+    assert_eq!([first, third], [998_000, 1_000_000]);
+    assert!(second <= 952_000);
+    let cost = 2000 + (1_000_000 - second);
+    assert!(held.contains(&cost), "it cost {cost}, and was held for {held:?}");
 }
 
 #[test]
-fn a_worker_that_panics_is_charged_what_was_expected_and_the_gate_carries_on() {
-    let crash = |permit: Permit| {
-        let worker = thread::spawn(move || {
-            let _permit = permit;
-            panic::resume_unwind(Box::new("the unit crashed"));
-        });
-        assert!(worker.join().is_err());
-    };
-    assert_eq!(charges(1600, crash), [1000, 600, 0]);
+fn a_dropped_permit_costs_the_time_that_it_was_held() {
+    check_that_it_pays_for_its_time(drop);
+}
+
+#[test]
+fn a_worker_that_panics_is_charged_for_its_time_and_the_gate_carries_on() {
+    check_that_it_pays_for_its_time(crash);
+}
+
+#[test]
+fn a_reported_permit_costs_what_was_reported_however_long_it_was_held() {
+    let (usable, _) = usable_after_holding(2000, FIFTY_MS, report(2000));
+    assert_eq!(usable, [998_000, 1_000_000, 1_000_000]);
+}
+
+#[test]
+fn a_permit_that_is_dropped_early_costs_neither_more_nor_less_than_was_expected() {
+    assert_eq!(usable_after_holding(1_600_000, Duration::ZERO, drop).0, [0, 400_000, 1_000_000]);
+    assert_eq!(usable_after_holding(600_000, FIFTY_MS, drop).0, [400_000, 1_000_000, 1_000_000]);
+}
+
+#[test]
+fn a_worker_that_panics_early_is_charged_what_was_expected() {
+    assert_eq!(usable_after_holding(1_600_000, Duration::ZERO, crash).0, [0, 400_000, 1_000_000]);
 }
 
 /// Has a worker sleep through a spent period 0, and drop its permit as soon as it gets it. Returns
@@ -151,7 +201,7 @@ fn lateness() -> Duration {
     timed.add_group("company", None, QUOTA, period);
     timed.add_group("team", Some("company"), QUOTA, Duration::from_millis(100));
     timed.add_group("paused", Some("company"), 0, Duration::from_secs(3600));
-    drop(block_on(timed.gate.admit("team", QUOTA)).unwrap());
+    block_on(timed.gate.admit("team", QUOTA)).unwrap().report(QUOTA).unwrap();
 
     let mut long_sleeper = pin!(timed.gate.admit("paused", 1));
     assert!(long_sleeper.as_mut().poll(&mut Context::from_waker(Waker::noop())).is_pending());
@@ -207,7 +257,7 @@ fn a_group_with_periods_under_a_millisecond_gets_its_share() {
         let timed = TimedGate::new();
         timed.add_group("team", None, 1, period);
         for _ in 0..=10 {
-            drop(block_on(timed.gate.admit("team", 1)).unwrap());
+            block_on(timed.gate.admit("team", 1)).unwrap().report(1).unwrap();
         }
         let time = timed.earliest.elapsed();
         assert!(time >= period * 10, "a sleeper woke early");
