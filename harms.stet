@@ -71,3 +71,38 @@ pub fn a_removal_changes_no_other_group(
 
   chain_after == chain and after.usable(other, now) == before.usable(other, now)
 }
+
+// A unit that's never reported pays for all the time from its admission, and no less than its
+// estimate. It pays no more than that, however long it had waited. That holds for each `payer` in
+// its group's chain.
+pub fn an_abandoned_unit_pays_for_its_time_and_not_its_wait(
+  before: Ledger,
+  name: Str,
+  payer: Str,
+  expected: Micros,
+  told_to_wait: Instant?,
+  admitted: Instant,
+  abandoned: Instant,
+) -> Bool {
+  claim succeeds and result
+
+  group = before.groups.find(name) else return true
+  id = before.groups.find(payer) else return true
+  if not before.chain(group).has(id) { return true }
+
+  var ledger = copy before
+  if told_to_wait is some(time) and ledger.try_admit(name, expected, time) is not :wait(_) {
+    return true
+  }
+
+  :admitted(ticket) = ledger.try_admit(name, expected, admitted) else return true
+  was = before.budget(id, admitted)
+  running = ledger.groups.at(id).budget
+  paid_at_once = (running.debt + running.used) - (was.debt + was.used)
+
+  overrun_before = ledger.budget(id, abandoned).overrun
+  ledger.abandon(ticket, abandoned)
+  paid_later = ledger.groups.at(id).budget.overrun - overrun_before
+
+  paid_at_once + paid_later == max(i128(expected), i128(abandoned - admitted))
+}
