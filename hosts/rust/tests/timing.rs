@@ -157,6 +157,12 @@ fn a_reported_permit_costs_what_was_reported_however_long_it_was_held() {
 }
 
 #[test]
+fn a_worker_with_nothing_to_do_can_report_zero() {
+    assert_eq!(charges(0, report(0)), [0, 0, 0]);
+    assert_eq!(charges(1600, report(0)), [1000, 0, 0]);
+}
+
+#[test]
 fn a_permit_that_is_dropped_early_costs_neither_more_nor_less_than_was_expected() {
     assert_eq!(usable_after_holding(1_600_000, Duration::ZERO, drop).0, [0, 400_000, 1_000_000]);
     assert_eq!(usable_after_holding(600_000, FIFTY_MS, drop).0, [400_000, 1_000_000, 1_000_000]);
