@@ -44,7 +44,7 @@ These hold for any tree of groups, at any time:
 - Leaving out the newest unit, the expected costs that a group has admitted in a period are below its quota at the time. The part of a unit that goes past the quota becomes debt.
 - A worker that has to wait is told to sleep until the latest next period among the spent groups. Time alone gives its group nothing to use before then.
 - A report adds its overrun to the next period of each group in the unit's chain that still exists, leaves their current period alone, and uses up the unit's ticket. If the unit finished early, its unused time comes off their debt when the period ends, whichever unit made that debt.
-- A unit that the gate is told to abandon is settled as if it had then reported the larger of its estimate and the time since its admission. Each group in its chain is charged exactly that, and nothing for a wait before the admission.
+- A unit that the gate is told to abandon is settled as if it had then reported the larger of its estimate and the time since its admission. Each group in its chain that still exists is charged exactly that, and nothing for a wait before the admission.
 - Each new period pays as much of what's owed as its quota covers, and carries the rest on. That comes to the same whether or not the group is used in between.
 - A new quota applies from the period under way, and those that have ended are settled at the old one. It creates no debt, and only pays off as much as it has room for.
 - Removing a group changes no other group's budget, usable time or chain of ancestors, and no link leads to a removed group. A removed group's unit credits no one with its unused time.
