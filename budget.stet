@@ -1,5 +1,5 @@
-// One group's account: how much of this period's quota is spent, and what later periods owe.
-// Every time is in microseconds, and `now` counts from the start of period 0.
+// A quota in each period: how much of this period's is spent, and what later periods owe.
+// Every time is in microseconds.
 
 // A length of time in microseconds.
 pub type Micros = u64
@@ -20,7 +20,6 @@ pub data Share { quota_micros: Micros, period_micros: Period }
 
 pub type Budget {
   pub readonly quota: Micros,
-  pub readonly period: Period,
   // The period that the fields below describe. It only moves when the budget is next used.
   pub readonly period_number: Instant = 0,
   // What this period's quota has paid for. It's above the quota only if that was lowered since.
@@ -39,13 +38,12 @@ pub type Budget {
   // A group that's in debt has nothing left to spend.
   claim @debt == 0 or @used >= @quota
 
-pub fn Budget.new(share: Share) -> Budget {
-  claim result.quota == share.quota_micros and result.period == share.period_micros
-  claim result.remaining() == share.quota_micros
+pub fn Budget.new(quota: Micros) -> Budget {
+  claim result.quota == quota and result.remaining() == quota
   claim result.period_number == 0 and result.charged() == 0
   claim result.overrun == 0 and result.unused == 0
 
-  Budget { quota: share.quota_micros, period: share.period_micros }
+  Budget { quota }
 }
 
 // Everything that counts against this period: the debt that it began with, and its own units.
@@ -63,45 +61,35 @@ pub fn Budget.remaining(self) -> Micros {
   if @used < @quota { @quota - @used } else { 0 }
 }
 
-// Returns how long it is from `now` until the next period starts.
-pub fn Budget.time_to_next_period(self, now: Instant) -> Period {
-  claim result <= @period and (now + result) % @period == 0
+// Returns the budget as it stands in a period, if each one since it was used has had `quota`.
+pub fn Budget.in_period(self, period_number: Instant, quota: Micros) -> Budget {
+  spec ended = period_number - @period_number
 
-  @period - u64(now) % @period
-}
-
-// Returns the budget as it stands at `now`, after any periods that have ended since it was used.
-pub fn Budget.as_of(self, now: Instant) -> Budget {
-  spec ended = now / @period - @period_number
-
-  claim result.quota == @quota and result.period == @period
   claim if ended <= 0 { identical(result, self) }
   claim if ended > 0 {
-    result.period_number == now / @period
-      and result.charged() == max(@carried() - (ended - 1) * @quota, 0)
+    result.period_number == period_number
+      and result.quota == quota
+      and result.charged() == max(@carried() - (ended - 1) * quota, 0)
       and result.debt == result.excess()
       and result.overrun == 0
       and result.unused == 0
       and result.admitted.micros == 0
   }
 
-  period_number = now / Int(@period)
   if period_number <= @period_number { return self }
 
   // Each period in between admitted nothing, so its whole quota went to the debt.
   idle_periods = period_number - @period_number - 1
   carried = max(@debt - @unused, 0) + @overrun
-  owed = max(carried - i128(idle_periods) * i128(@quota), 0)
-  used = u64(min(owed, i128(@quota)))
-  Budget { quota: @quota, period: @period, period_number, used, debt: owed - used }
+  owed = max(carried - i128(idle_periods) * i128(quota), 0)
+  used = u64(min(owed, i128(quota)))
+  Budget { quota, period_number, used, debt: owed - used }
 }
 
 // Charges an admitted unit. If it crosses the quota, the part that doesn't fit becomes debt.
 pub fn Budget.charge(edit self, expected: Micros) {
   proved require @remaining() > 0
-  claim @charged() == (old self).charged() + expected and @debt == @excess()
-  claim @admitted.micros == old @admitted.micros + expected
-  claim identical(self, Budget { ..old self, used: @used, debt: @debt, admitted: @admitted })
+  claim @is_charged(expected, old self)
 
   // Without this unit, the period's admissions are still below the quota.
   claim @admitted.micros - expected < @quota
@@ -112,23 +100,42 @@ pub fn Budget.charge(edit self, expected: Micros) {
   @admitted = proof_only(Sum { micros: @admitted.micros + expected })
 }
 
+// True if the budget has been charged `expected` more than it `was`, and nothing else.
+pub spec fn Budget.is_charged(self, expected: Micros, was: Budget) -> Bool {
+  @charged() == was.charged() + expected
+    and @debt == @excess()
+    and @admitted.micros == was.admitted.micros + expected
+    and identical(self, Budget { ..was, used: @used, debt: @debt, admitted: @admitted })
+}
+
 // Records how long a unit really took, for the next period to settle.
 pub fn Budget.report(edit self, expected: Micros, actual: Micros) {
-  claim @overrun == old @overrun + max(actual - expected, 0)
-  claim @unused == old @unused + max(expected - actual, 0)
-  claim identical(self, Budget { ..old self, overrun: @overrun, unused: @unused })
+  claim @is_settled(expected, actual, old self)
 
   if actual > expected { @overrun += actual - expected } else { @unused += expected - actual }
 }
 
+// True if the current period is as it `was`, and the next one has the unit's overrun.
+pub spec fn Budget.is_settled(self, expected: Micros, actual: Micros, was: Budget) -> Bool {
+  @overrun == was.overrun + max(actual - expected, 0)
+    and @unused == was.unused + max(expected - actual, 0)
+    and identical(self, Budget { ..was, overrun: @overrun, unused: @unused })
+}
+
 // Changes the quota, for this period too. Any room that this makes goes to the debt first.
 pub fn Budget.set_quota(edit self, quota: Micros) {
-  claim @charged() == (old self).charged() and @debt == min(old @debt, @excess())
-  claim identical(self, Budget { ..old self, quota, used: @used, debt: @debt })
+  claim @has_new_quota(quota, old self)
 
   room = if @used < quota { quota - @used } else { 0 }
   paid = u64(min(@debt, i128(room)))
   @quota = quota
   @used += paid
   @debt -= paid
+}
+
+// True if the budget has this quota, and has only paid as much debt as that has room for.
+pub spec fn Budget.has_new_quota(self, quota: Micros, was: Budget) -> Bool {
+  @charged() == was.charged()
+    and @debt == min(was.debt, @excess())
+    and identical(self, Budget { ..was, quota, used: @used, debt: @debt })
 }

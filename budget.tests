@@ -1,31 +1,24 @@
-fn thirty_in_each_hundred() -> Budget { Budget(Share { quota_micros: 30, period_micros: 100 }) }
-
 // Returns what's left at the start of each of the periods 1 to 4.
 fn next_periods(budget: Budget) -> List<Micros> {
-  [100, 200, 300, 400].map(now => budget.as_of(now).remaining())
+  [1, 2, 3, 4].map(number => budget.in_period(number, budget.quota).remaining())
 }
 
 test "the quota comes back when the period ends, and doesn't pile up" {
-  var budget = thirty_in_each_hundred()
+  var budget = Budget(30)
   budget.charge(20)
-  expect budget.as_of(99).remaining() == 10
+  expect budget.in_period(0, 30).remaining() == 10
   expect next_periods(budget) == [30, 30, 30, 30]
 }
 
-test "the next period starts at a multiple of the period" {
-  budget = thirty_in_each_hundred()
-  expect [0, 1, 99, 100, 250].map(now => budget.time_to_next_period(now)) == [100, 99, 1, 100, 50]
-}
-
 test "later periods pay for the unit that crossed the quota" {
-  var budget = thirty_in_each_hundred()
+  var budget = Budget(30)
   budget.charge(100)
   expect budget.remaining() == 0
   expect next_periods(budget) == [0, 0, 20, 30]
 }
 
 test "an overrun is charged against the next period, and not this one" {
-  var budget = thirty_in_each_hundred()
+  var budget = Budget(30)
   budget.charge(10)
   budget.report(10, 45)
   expect budget.remaining() == 20
@@ -33,7 +26,7 @@ test "an overrun is charged against the next period, and not this one" {
 }
 
 test "finishing early cancels debt, but doesn't reopen the period" {
-  var budget = thirty_in_each_hundred()
+  var budget = Budget(30)
   budget.charge(1000)
   budget.report(1000, 1)
   expect budget.remaining() == 0
@@ -41,7 +34,7 @@ test "finishing early cancels debt, but doesn't reopen the period" {
 }
 
 test "one unit's unused time doesn't hide another's overrun" {
-  var budget = thirty_in_each_hundred()
+  var budget = Budget(30)
   budget.charge(10)
   budget.charge(10)
   budget.report(10, 0)
@@ -50,7 +43,7 @@ test "one unit's unused time doesn't hide another's overrun" {
 }
 
 test "lowering the quota creates no debt, and raising it again forgets nothing" {
-  var budget = thirty_in_each_hundred()
+  var budget = Budget(30)
   budget.charge(20)
   budget.set_quota(5)
   expect budget.remaining() == 0
@@ -61,7 +54,7 @@ test "lowering the quota creates no debt, and raising it again forgets nothing" 
 }
 
 test "raising the quota pays the debt first" {
-  var budget = thirty_in_each_hundred()
+  var budget = Budget(30)
   budget.charge(50)
   budget.set_quota(60)
   expect budget.remaining() == 10
@@ -69,20 +62,21 @@ test "raising the quota pays the debt first" {
 }
 
 test "a paused group keeps its debt" {
-  var budget = thirty_in_each_hundred()
+  var budget = Budget(30)
   budget.charge(50)
   budget.set_quota(0)
-  budget = budget.as_of(1_000_000)
+  budget = budget.in_period(10_000, 0)
   budget.set_quota(30)
   expect budget.remaining() == 10
 }
 
 test "the largest numbers don't overflow" {
   most = u64.max_value()
-  var budget = Budget(Share { quota_micros: most, period_micros: 1 })
+  var budget = Budget(most)
   budget.charge(most - 1)
   budget.charge(most)
   budget.report(0, most)
   budget.report(0, most)
-  expect [1, 2, 3, 1 << 53].map(now => budget.as_of(now).remaining()) == [0, 0, 1, most]
+  expect [1, 2, 3, 1 << 53].map(number => budget.in_period(number, most).remaining())
+    == [0, 0, 1, most]
 }

@@ -2,12 +2,12 @@
 
 part of ledger
 
-// A budget is only brought up to date when it's used. How often that happens makes no difference,
+// An account is only brought up to date when it's used. How often that happens makes no difference,
 // so an idle group isn't let off its debt, and a busy one doesn't pay twice.
-pub proof fn idle_and_busy_groups_owe_the_same(budget: Budget, between: Instant, now: Instant) {
+pub proof fn idle_and_busy_groups_owe_the_same(account: Account, between: Instant, now: Instant) {
   require between <= now
 
-  claim identical(budget.as_of(between).as_of(now), budget.as_of(now))
+  claim identical(account.as_of(between).as_of(now), account.as_of(now))
 }
 
 // While the ledger is left alone, a worker never sleeps through time that it could have used.
@@ -28,12 +28,13 @@ pub fn a_wait_is_never_too_long(
   chain = ledger.chain(ledger.find(name))
   for at, id in chain {
     invariant every seen in chain[..at] {
-      not (ledger.is_spent(seen, now) and wait == ledger.budget(seen, now).time_to_next_period(now))
+      not (ledger.is_spent(seen, now)
+        and wait == ledger.groups.at(seen).account.time_to_next_period(now))
     }
 
-    budget = ledger.budget(id, now)
-    if budget.remaining() == 0 and budget.time_to_next_period(now) == wait {
-      return ledger.budget(id, later).remaining() == 0 and ledger.usable(name, later) == 0
+    if ledger.remaining(id, now) == 0
+        and ledger.groups.at(id).account.time_to_next_period(now) == wait {
+      return ledger.remaining(id, later) == 0 and ledger.usable(name, later) == 0
     }
   }
 
@@ -60,11 +61,10 @@ pub fn a_removal_changes_no_other_group(
     invariant at <= chain_after.size and chain_after.get(at) == chain.get(at)
     invariant every i in 0..at { chain_after[i] == chain[i] }
     invariant every done in chain[..at] {
-      after.budget(done, now).remaining() == before.budget(done, now).remaining()
+      after.remaining(done, now) == before.remaining(done, now)
     }
 
-    if chain_after[at] != id
-        or after.budget(id, now).remaining() != before.budget(id, now).remaining() {
+    if chain_after[at] != id or after.remaining(id, now) != before.remaining(id, now) {
       return false
     }
   }
@@ -96,13 +96,13 @@ pub fn an_abandoned_unit_pays_for_its_time_and_not_its_wait(
   }
 
   :admitted(ticket) = ledger.try_admit(name, expected, admitted) else return true
-  was = before.budget(id, admitted)
-  running = ledger.groups.at(id).budget
+  was = before.account(id, admitted).common
+  running = ledger.groups.at(id).account.common
   paid_at_once = (running.debt + running.used) - (was.debt + was.used)
 
-  overrun_before = ledger.budget(id, abandoned).overrun
+  overrun_before = ledger.account(id, abandoned).common.overrun
   ledger.abandon(ticket, abandoned)
-  paid_later = ledger.groups.at(id).budget.overrun - overrun_before
+  paid_later = ledger.groups.at(id).account.common.overrun - overrun_before
 
   paid_at_once + paid_later == max(i128(expected), i128(abandoned - admitted))
 }

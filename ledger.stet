@@ -1,9 +1,10 @@
-// The tree of groups and their budgets. It takes the time as an argument, and never waits.
+// The tree of groups and their accounts. It takes the time as an argument, and never waits.
 
 part harms
 
 import idmap { Groups, Id, IdMap, NamedIdMap }
-import ./budget { Budget, Instant, Micros, Period, Share }
+import ./account { Account }
+import ./budget { Instant, Micros, Period, Share }
 
 // Why a call was refused. A call that's refused changes nothing.
 pub type Refusal = unknown_group(Text) | name_taken(Text) | has_children(Text) | unknown_ticket
@@ -26,7 +27,7 @@ pub type Ticket = distinct u64
 pub type Decision = admitted(Ticket) | wait(Period)
 
 type Group {
-  budget: Budget,
+  account: Account,
   // How many ancestors it has. A parent has fewer, which is why the links can't form a cycle.
   depth: Size,
 }
@@ -59,7 +60,7 @@ pub type Ledger {
     every id: Id<Group> {
       if (old @groups).has(id) and @groups.has(id) {
         @parents.owner_of(id) == (old @parents).owner_of(id)
-          and @groups.at(id).budget.period == (old @groups).at(id).budget.period
+          and @groups.at(id).account.period == (old @groups).at(id).account.period
       }
     }
   }
@@ -78,7 +79,7 @@ pub fn Ledger.new() -> Ledger {
 
 spec fn Ledger.has(self, name: Str) -> Bool { @groups.find(name) is not none }
 
-// True if a group has the same budget and the same parent as it had `before`.
+// True if a group has the same account and the same parent as it had `before`.
 spec fn Ledger.keeps(self, id: Id<Group>, before: Ledger) -> Bool {
   identical(@groups.get(id), before.groups.get(id))
     and @parents.owner_of(id) == before.parents.owner_of(id)
@@ -96,14 +97,6 @@ spec fn Ledger.keeps_other_tickets(self, ticket: Ticket, before: Ledger) -> Bool
   every other: Ticket {
     other == ticket or identical(@unit(other), before.unit(other))
   }
-}
-
-spec fn is_same_period(budget: Budget, was: Budget) -> Bool {
-  budget.period == was.period and budget.period_number == was.period_number
-}
-
-spec fn has_same_reports(budget: Budget, was: Budget) -> Bool {
-  budget.overrun == was.overrun and budget.unused == was.unused
 }
 
 fn Ledger.find(self, name: Str) -> Id<Group> fails Refusal {
@@ -142,7 +135,7 @@ pub fn Ledger.add_group(edit self, name: Str, parent: Str?, share: Share) fails 
   claim if fails { identical(self, old self) }
   claim if succeeds {
     @groups.find(name) is some(added)
-      and identical(@groups.at(added).budget, Budget(share))
+      and identical(@groups.at(added).account, Account(share))
       and @parents.owner_of(added) == (if parent is some(p) { (old @groups).find(p) } else { none })
   }
 
@@ -153,7 +146,7 @@ pub fn Ledger.add_group(edit self, name: Str, parent: Str?, share: Share) fails 
 
   owner: Id<Group>? = if parent is some(parent_name) { @find(parent_name) } else { none }
   depth = if owner is some(above) { @groups.at(above).depth + 1 } else { 0 }
-  group = @groups.add(name, Group { budget: Budget(share), depth }) else fail :name_taken(name)
+  group = @groups.add(name, Group { account: Account(share), depth }) else fail :name_taken(name)
   if owner is some(above) { @parents.put(above, group) }
 }
 
@@ -180,14 +173,7 @@ pub fn Ledger.set_quota(edit self, name: Str, quota: Micros, now: Instant) fails
   claim succeeds == (target is not none)
   claim if fails { identical(self, old self) }
   claim if target is some(id) {
-    was = (old self).budget(id, now)
-    budget = @groups.at(id).budget
-    budget.quota == quota
-      and budget.charged() == was.charged()
-      and budget.debt == min(was.debt, budget.excess())
-      and budget.admitted.micros == was.admitted.micros
-      and is_same_period(budget, was)
-      and has_same_reports(budget, was)
+    @groups.at(id).account.has_new_quota(quota, (old self).account(id, now))
   }
 
   claim every id: Id<Group> {
@@ -196,17 +182,24 @@ pub fn Ledger.set_quota(edit self, name: Str, quota: Micros, now: Instant) fails
 
   // The periods that have already ended are settled at the old quota.
   edit group = @groups.at(@find(name))
-  group.budget = group.budget.as_of(now)
-  group.budget.set_quota(quota)
+  group.account.catch_up(now)
+  group.account.set_quota(quota)
 }
 
-fn Ledger.budget(self, group: Id<Group>, now: Instant) -> Budget {
+fn Ledger.account(self, group: Id<Group>, now: Instant) -> Account {
   proved require @groups.has(group)
 
   // The ledger's other claims are stated through this function, so it needs one of its own.
-  claim identical(result, @groups.at(group).budget.as_of(now))
+  claim identical(result, @groups.at(group).account.as_of(now))
 
-  @groups.at(group).budget.as_of(now)
+  @groups.at(group).account.as_of(now)
+}
+
+fn Ledger.remaining(self, group: Id<Group>, now: Instant) -> Micros {
+  proved require @groups.has(group)
+  claim result == @account(group, now).left()
+
+  @groups.at(group).account.remaining(now)
 }
 
 // Returns the smallest remaining quota among a group and its ancestors.
@@ -214,13 +207,13 @@ pub fn Ledger.usable(self, name: Str, now: Instant) -> Micros fails Refusal {
   claim succeeds == @has(name)
   claim if @groups.find(name) is some(group) {
     succeeds
-      and @chain(group).all(id => result <= @budget(id, now).remaining())
-      and @chain(group).any(id => result == @budget(id, now).remaining())
+      and @chain(group).all(id => result <= @remaining(id, now))
+      and @chain(group).any(id => result == @remaining(id, now))
   }
 
   chain = @chain(@find(name))
-  var least = @budget(chain[0], now).remaining()
-  for i in 1..chain.size { least = min(least, @budget(chain[i], now).remaining()) }
+  var least = @remaining(chain[0], now)
+  for i in 1..chain.size { least = min(least, @remaining(chain[i], now)) }
 
   least
 }
@@ -237,26 +230,23 @@ fn Ledger.time_to_wait(self, chain: [Id<Group>], now: Instant) -> Period? {
     invariant (longest is none) == every seen in chain[..at] { not @is_spent(seen, now) }
     invariant if longest is some(wait) { @is_limiting_wait(wait, chain[..at], now) }
 
-    budget = @budget(id, now)
-    if budget.remaining() > 0 { continue }
-    wait = budget.time_to_next_period(now)
+    if @remaining(id, now) > 0 { continue }
+    wait = @groups.at(id).account.time_to_next_period(now)
     longest = if longest is some(other) { max(other, wait) } else { wait }
   }
 
   longest
 }
 
-spec fn Ledger.is_spent(self, id: Id<Group>, now: Instant) -> Bool {
-  @budget(id, now).remaining() == 0
-}
+spec fn Ledger.is_spent(self, id: Id<Group>, now: Instant) -> Bool { @remaining(id, now) == 0 }
 
 // True if `wait` ends as a spent group's next period starts, and no spent group's starts later.
 spec fn Ledger.is_limiting_wait(self, wait: Int, chain: [Id<Group>], now: Instant) -> Bool {
   (any id in chain {
-    @is_spent(id, now) and wait == @budget(id, now).time_to_next_period(now)
+    @is_spent(id, now) and wait == @groups.at(id).account.time_to_next_period(now)
   })
     and every id in chain {
-      if @is_spent(id, now) { wait >= @budget(id, now).time_to_next_period(now) }
+      if @is_spent(id, now) { wait >= @groups.at(id).account.time_to_next_period(now) }
     }
 }
 
@@ -289,8 +279,8 @@ pub fn Ledger.try_admit(edit self, name: Str, expected: Micros, now: Instant) ->
   // Only the newest unit can have taken a group's admissions for the period past its quota.
   claim if succeeds and result is :admitted(_) {
     every id in groups {
-      budget = @groups.at(id).budget
-      budget.admitted.micros - expected < budget.quota
+      account = @groups.at(id).account
+      account.common.admitted.micros - expected < account.quota
     }
   }
 
@@ -311,8 +301,8 @@ pub fn Ledger.try_admit(edit self, name: Str, expected: Micros, now: Instant) ->
     invariant every done in chain[..at] { @is_charged(done, expected, before, now) }
 
     edit group = @groups.at(id)
-    group.budget = group.budget.as_of(now)
-    group.budget.charge(expected)
+    group.account.catch_up(now)
+    group.account.charge(expected)
   }
 
   :admitted(Ticket(@running.add(Unit { chain, expected, admitted_at: now }).number()))
@@ -326,14 +316,7 @@ spec fn Ledger.is_charged(
   before: Ledger,
   now: Instant,
 ) -> Bool {
-  was = before.budget(id, now)
-  budget = @groups.at(id).budget
-  budget.charged() == was.charged() + expected
-    and budget.debt == budget.excess()
-    and budget.admitted.micros == was.admitted.micros + expected
-    and budget.quota == was.quota
-    and is_same_period(budget, was)
-    and has_same_reports(budget, was)
+  @groups.at(id).account.is_charged(expected, before.account(id, now))
 }
 
 fn Ledger.unit(self, ticket: Ticket) -> read Unit? { @running.get(Id.from_number(u64(ticket))) }
@@ -372,8 +355,8 @@ pub fn Ledger.report(edit self, ticket: Ticket, actual: Micros, now: Instant) fa
     }
 
     edit group = @groups.get(id) else continue
-    group.budget = group.budget.as_of(now)
-    group.budget.report(unit.expected, taken)
+    group.account.catch_up(now)
+    group.account.report(unit.expected, taken)
   }
 }
 
@@ -416,14 +399,6 @@ spec fn Ledger.is_settled(
   before: Ledger,
   now: Instant,
 ) -> Bool {
-  was = before.budget(id, now)
-  budget = @groups.at(id).budget
-  unused = if before.groups.has(unit.chain[0]) { max(unit.expected - actual, 0) } else { 0 }
-  budget.overrun == was.overrun + max(actual - unit.expected, 0)
-    and budget.unused == was.unused + unused
-    and is_same_period(budget, was)
-    and budget.quota == was.quota
-    and budget.used == was.used
-    and budget.debt == was.debt
-    and budget.admitted.micros == was.admitted.micros
+  taken = if before.groups.has(unit.chain[0]) { actual } else { max(actual, unit.expected) }
+  @groups.at(id).account.is_settled(unit.expected, taken, before.account(id, now))
 }
