@@ -2,12 +2,25 @@
 
 import ./budget { Budget, Instant, Micros, Period, Share }
 
+// Tells one of a group's children from any other that it has ever had.
+pub type Child = distinct u64
+
+type Reserve {
+  // The size that was last set, which applies from the next period.
+  next_size: Micros = 0,
+}
+
 pub type Account {
   pub readonly quota: Micros,
   pub readonly period: Period,
   // Its period is the one that the whole account describes, and only moves when that's next used.
   pub readonly common: Budget,
+  reserves: Map<Child, Reserve> = Map(),
+  // The total of the reserves, as last set.
+  pub readonly next_reserved: Micros = 0,
 }
+  claim @next_reserved == @reserves.values().sum(reserve => reserve.next_size)
+  claim @quota == 0 or @next_reserved <= @quota
   claim @common.quota == @quota
 
 pub fn Account.new(share: Share) -> Account {
@@ -77,8 +90,11 @@ pub spec fn Account.is_settled(self, expected: Micros, actual: Micros, was: Acco
     and identical(self, Account { ..was, common: @common })
 }
 
+pub fn Account.allows_quota(self, quota: Micros) -> Bool { quota == 0 or quota >= @next_reserved }
+
 // Changes the quota, for this period too.
 pub fn Account.set_quota(edit self, quota: Micros) {
+  proved require @allows_quota(quota)
   claim @has_new_quota(quota, old self)
 
   @quota = quota
@@ -88,4 +104,26 @@ pub fn Account.set_quota(edit self, quota: Micros) {
 // True if the account has this quota, and has only paid as much debt as that has room for.
 pub spec fn Account.has_new_quota(self, quota: Micros, was: Account) -> Bool {
   @quota == quota and @period == was.period and @common.has_new_quota(quota, was.common)
+}
+
+// Returns the size that a child's reserve was last set to.
+pub fn Account.next_size(self, child: Child) -> Micros { @reserves.get(child)?.next_size else 0 }
+
+pub fn Account.allows_reserve(self, child: Child, size: Micros) -> Bool {
+  others = @next_reserved - @next_size(child)
+  size <= @next_size(child) or i128(others) + size <= @quota
+}
+
+// Changes a child's reserve, from the next period.
+pub fn Account.set_reserve(edit self, child: Child, size: Micros) {
+  proved require @allows_reserve(child, size)
+
+  @next_reserved = @next_reserved - @next_size(child) + size
+  @reserves[child] = Reserve { next_size: size }
+}
+
+// Ends the reserve of a child that has been removed.
+pub fn Account.remove_child(edit self, child: Child) {
+  reserve = @reserves.swap_remove(child) else return
+  @next_reserved -= reserve.next_size
 }

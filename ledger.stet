@@ -3,11 +3,18 @@
 part harms
 
 import idmap { Groups, Id, IdMap, NamedIdMap }
-import ./account { Account }
+import ./account { Account, Child }
 import ./budget { Instant, Micros, Period, Share }
 
 // Why a call was refused. A call that's refused changes nothing.
-pub type Refusal = unknown_group(Text) | name_taken(Text) | has_children(Text) | unknown_ticket
+pub type Refusal =
+  | unknown_group(Text)
+  | name_taken(Text)
+  | has_children(Text)
+  | unknown_ticket
+  | no_parent(Text)
+  | reserves_past_quota(Text)
+  | quota_below_reserves(Text)
 
 Refusal is Shown {
   fn text(self) -> Text {
@@ -16,6 +23,10 @@ Refusal is Shown {
       :name_taken(name) => "there's already a group named {name}"
       :has_children(name) => "{name} can't be removed while there are groups under it"
       :unknown_ticket => "that unit wasn't admitted, or has already been reported"
+      :no_parent(name) => "{name} has no parent to reserve time from"
+      :reserves_past_quota(name) =>
+        "{name}'s reserve and its siblings' would pass their parent's quota"
+      :quota_below_reserves(name) => "{name}'s quota would be below its children's reserves"
     }
   }
 }
@@ -31,6 +42,8 @@ type Group {
   // How many ancestors it has. A parent has fewer, which is why the links can't form a cycle.
   depth: Size,
 }
+
+fn as_child(group: Id<Group>) -> Child { Child(group.number()) }
 
 // A unit that has been admitted and not yet reported. It keeps its own copy of its group's chain,
 // so that the ancestors can still be charged if the group is removed.
@@ -163,16 +176,20 @@ pub fn Ledger.remove_group(edit self, name: Str) fails Refusal {
 
   group = @find(name)
   if not @parents.members_of(group).is_empty() { fail :has_children(name) }
-  _ = @parents.remove_member(group)
+  if @parents.remove_member(group) is some(parent) {
+    @groups.at(parent).account.remove_child(as_child(group))
+  }
+
   _ = @groups.remove(group)
 }
 
 pub fn Ledger.set_quota(edit self, name: Str, quota: Micros, now: Instant) fails Refusal {
   spec target = old @groups.find(name)
 
-  claim succeeds == (target is not none)
+  claim succeeds
+    == (target is some(id) and (quota == 0 or quota >= (old @groups).at(id).account.next_reserved))
   claim if fails { identical(self, old self) }
-  claim if target is some(id) {
+  claim if succeeds and target is some(id) {
     @groups.at(id).account.has_new_quota(quota, (old self).account(id, now))
   }
 
@@ -180,10 +197,33 @@ pub fn Ledger.set_quota(edit self, name: Str, quota: Micros, now: Instant) fails
     if (old @groups).has(id) and id != target { @keeps(id, old self) }
   }
 
-  // The periods that have already ended are settled at the old quota.
   edit group = @groups.at(@find(name))
+  if not group.account.allows_quota(quota) { fail :quota_below_reserves(name) }
+
+  // The periods that have already ended are settled at the old quota.
   group.account.catch_up(now)
   group.account.set_quota(quota)
+}
+
+// Sets how much of each of its parent's periods is kept for a group, starting with the next one.
+pub fn Ledger.set_reserve(edit self, name: Str, size: Micros, now: Instant) fails Refusal {
+  claim if fails { identical(self, old self) }
+
+  group = @find(name)
+  edit parent = @groups.at(@parents.owner_of(group) else fail :no_parent(name))
+  if not parent.account.allows_reserve(as_child(group), size) { fail :reserves_past_quota(name) }
+
+  parent.account.catch_up(now)
+  parent.account.set_reserve(as_child(group), size)
+}
+
+// Returns a group's reserve, as it was last set.
+pub fn Ledger.reserve(self, name: Str) -> Micros fails Refusal {
+  claim succeeds == @has(name)
+
+  group = @find(name)
+  parent = @parents.owner_of(group) else return 0
+  @groups.at(parent).account.next_size(as_child(group))
 }
 
 fn Ledger.account(self, group: Id<Group>, now: Instant) -> Account {

@@ -57,6 +57,24 @@ export fn Gate.set_quota(edit self, name: Str, quota_micros: Micros) fails Refus
   @ledger.set_quota(name, quota_micros, @now())
 }
 
+// Sets how much of each of its parent's periods is kept for a group, starting with the next one.
+export fn Gate.set_reserve(edit self, name: Str, reserve_micros: Micros) fails Refusal {
+  claim Ledger.set_reserve.calls.size == 1 and succeeds == (Ledger.set_reserve returned _)
+  claim before Ledger.set_reserve(_, group, size, now) {
+    group == name and size == reserve_micros and (old self).is_now(now)
+  }
+
+  @ledger.set_reserve(name, reserve_micros, @now())
+}
+
+// Returns a group's reserve as it was last set, in microseconds.
+export fn Gate.reserve_micros(self, name: Str) -> Micros fails Refusal {
+  claim if succeeds { last Ledger.reserve returned result } else { Ledger.reserve failed _ }
+  claim before Ledger.reserve(_, group) { group == name }
+
+  @ledger.reserve(name)
+}
+
 // Returns the smallest remaining quota among a group and its ancestors, in microseconds.
 export fn Gate.usable_micros(self, name: Str) -> Micros fails Refusal {
   claim if succeeds { last Ledger.usable returned result } else { Ledger.usable failed _ }
