@@ -1,13 +1,28 @@
-// One group's quota and periods, and the budget that pays for its units.
+// One group's quota, split into parts: each child's reserve, and the common part that's left.
+// Only a pause or its end visits every reserve. Each of the others catches up when it's next used.
 
-import ./budget { Budget, Instant, Micros, Period, Share }
+import ./budget { Budget, Instant, Micros, Period, Share, Total }
 
 // Tells one of a group's children from any other that it has ever had.
 pub type Child = distinct u64
 
-type Reserve {
+// The part that paid for a unit.
+pub type Payer = common | reserve
+
+pub type Reserve {
+  // Its size in the period that its budget describes. That's the budget's quota, except in a pause.
+  pub readonly size: Micros = 0,
   // The size that was last set, which applies from the next period.
-  next_size: Micros = 0,
+  pub readonly next_size: Micros = 0,
+  pub readonly budget: Budget = Budget(0),
+}
+
+// Returns the reserve as it stands in one of its parent's periods.
+fn Reserve.in_period(self, period_number: Instant, is_paused: Bool) -> Reserve {
+  if period_number <= @budget.period_number { return self }
+
+  budget = @budget.in_period(period_number, if is_paused { 0 } else { @next_size })
+  Reserve { ..self, size: @next_size, budget }
 }
 
 pub type Account {
@@ -15,13 +30,20 @@ pub type Account {
   pub readonly period: Period,
   // Its period is the one that the whole account describes, and only moves when that's next used.
   pub readonly common: Budget,
+  // The expected costs of all the units that this period has admitted, whichever part paid.
+  pub readonly admitted: Total = 0,
   reserves: Map<Child, Reserve> = Map(),
-  // The total of the reserves, as last set.
+  // The total of the reserves in this period, and as last set.
+  pub readonly reserved: Micros = 0,
   pub readonly next_reserved: Micros = 0,
 }
   claim @next_reserved == @reserves.values().sum(reserve => reserve.next_size)
   claim @quota == 0 or @next_reserved <= @quota
-  claim @common.quota == @quota
+  claim @common.quota == max(@quota - @reserved, 0)
+  claim every _, reserve in @reserves {
+    reserve.budget.period_number <= @common.period_number
+      and reserve.budget.quota == (if @quota == 0 { 0 } else { reserve.size })
+  }
 
 pub fn Account.new(share: Share) -> Account {
   claim result.quota == share.quota_micros and result.period == share.period_micros
@@ -41,53 +63,127 @@ pub fn Account.time_to_next_period(self, now: Instant) -> Period {
   @period - u64(now) % @period
 }
 
-fn Account.common_at(self, now: Instant) -> Budget { @common.in_period(now / Int(@period), @quota) }
+fn common_quota(quota: Micros, reserved: Micros) -> Micros {
+  if reserved < quota { quota - reserved } else { 0 }
+}
+
+fn Account.period_number_at(self, now: Instant) -> Instant {
+  max(now / Int(@period), @common.period_number)
+}
+
+fn Account.common_in(self, period_number: Instant) -> Budget {
+  @common.in_period(period_number, common_quota(@quota, @next_reserved))
+}
+
+fn Account.reserve_in(self, child: Child, period_number: Instant) -> Reserve {
+  (@reserves.get(child) else Reserve {}).in_period(period_number, @quota == 0)
+}
+
+// Returns a child's reserve as it stands in the account's period. Its size is 0 if there's none.
+pub fn Account.reserve(self, child: Child) -> Reserve { @reserve_in(child, @common.period_number) }
 
 // Settles any periods that have ended since the account was used.
-pub fn Account.catch_up(edit self, now: Instant) { @common = @common_at(now) }
+pub fn Account.catch_up(edit self, now: Instant) {
+  period_number = @period_number_at(now)
+  if period_number == @common.period_number { return }
+
+  @common = @common_in(period_number)
+  @admitted = 0
+  @reserved = @next_reserved
+}
 
 // Returns the account as it stands at `now`. It makes a copy, so it's only for claims.
 pub fn Account.as_of(self, now: Instant) -> Account {
   claim result.quota == @quota and result.period == @period
-  claim identical(result.common, @common.in_period(now / Int(@period), @quota))
 
   var account = copy self
   account.catch_up(now)
   account
 }
 
-pub spec fn Account.left(self) -> Int { @common.remaining() }
-
-pub fn Account.remaining(self, now: Instant) -> Micros {
-  claim result == @as_of(now).left()
-
-  @common_at(now).remaining()
+// The remaining quota for a unit that comes through `child`, or is the group's own if that's none.
+pub spec fn Account.left(self, child: Child?) -> Int {
+  in_reserve = if child is some(owner) { @reserve(owner).budget.remaining() } else { 0 }
+  min(@common.remaining() + in_reserve, max(@quota - @admitted, 0))
 }
 
-// Charges an admitted unit.
-pub fn Account.charge(edit self, expected: Micros) {
-  proved require @left() > 0
-  claim @is_charged(expected, old self)
+pub fn Account.remaining(self, child: Child?, now: Instant) -> Micros {
+  claim result == @as_of(now).left(child)
+
+  period_number = @period_number_at(now)
+  var in_parts = i128(@common_in(period_number).remaining())
+  if child is some(owner) {
+    in_parts += @reserve_in(owner, period_number).budget.remaining()
+  }
+
+  admitted = if period_number == @common.period_number { @admitted } else { 0 }
+  u64(min(in_parts, max(i128(@quota) - admitted, 0)))
+}
+
+// Charges the whole of an admitted unit to one part.
+pub fn Account.charge(edit self, child: Child?, expected: Micros) -> Payer {
+  proved require @left(child) > 0
+  claim @is_charged(child, expected, result, old self)
+
+  if child is some(owner) {
+    var reserve = @reserve(owner)
+    if reserve.budget.remaining() > 0 {
+      reserve.budget.charge(expected)
+      @reserves[owner] = reserve
+      @admitted += expected
+      return :reserve
+    }
+  }
 
   @common.charge(expected)
+  @admitted += expected
+  :common
 }
 
-// True if the account has been charged `expected` more than it `was`, and nothing else.
-pub spec fn Account.is_charged(self, expected: Micros, was: Account) -> Bool {
-  @common.is_charged(expected, was.common) and identical(self, Account { ..was, common: @common })
+// True if the right part has been charged `expected` more than it `was`, and nothing else has.
+pub spec fn Account.is_charged(
+  self,
+  child: Child?,
+  expected: Micros,
+  payer: Payer,
+  was: Account,
+) -> Bool {
+  @admitted == was.admitted + expected
+    and if child is some(owner) and was.reserve(owner).budget.remaining() > 0 {
+      payer == :reserve and @reserve(owner).budget.is_charged(expected, was.reserve(owner).budget)
+    } else {
+      payer == :common and @common.is_charged(expected, was.common)
+    }
 }
 
-// Records how long a unit really took, for the next period to settle.
-pub fn Account.report(edit self, expected: Micros, actual: Micros) {
-  claim @is_settled(expected, actual, old self)
+// Records how long a unit really took, for the next period of the part that paid to settle.
+pub fn Account.report(edit self, child: Child?, payer: Payer, expected: Micros, actual: Micros) {
+  claim @is_settled(child, payer, expected, actual, old self)
 
-  @common.report(expected, actual)
+  if child is some(owner) and payer is :reserve {
+    var reserve = @reserve(owner)
+    reserve.budget.report(expected, actual)
+    @reserves[owner] = reserve
+  } else {
+    @common.report(expected, actual)
+  }
 }
 
 // True if the current period is as it `was`, and the next one has the unit's overrun.
-pub spec fn Account.is_settled(self, expected: Micros, actual: Micros, was: Account) -> Bool {
-  @common.is_settled(expected, actual, was.common)
-    and identical(self, Account { ..was, common: @common })
+pub spec fn Account.is_settled(
+  self,
+  child: Child?,
+  payer: Payer,
+  expected: Micros,
+  actual: Micros,
+  was: Account,
+) -> Bool {
+  @admitted == was.admitted
+    and if child is some(owner) and payer is :reserve {
+      @reserve(owner).budget.is_settled(expected, actual, was.reserve(owner).budget)
+    } else {
+      @common.is_settled(expected, actual, was.common)
+    }
 }
 
 pub fn Account.allows_quota(self, quota: Micros) -> Bool { quota == 0 or quota >= @next_reserved }
@@ -97,13 +193,21 @@ pub fn Account.set_quota(edit self, quota: Micros) {
   proved require @allows_quota(quota)
   claim @has_new_quota(quota, old self)
 
+  was_paused = @quota == 0
+  if was_paused != (quota == 0) {
+    for _, edit reserve in @reserves {
+      reserve = reserve.in_period(@common.period_number, was_paused)
+      reserve.budget.set_quota(if was_paused { reserve.size } else { 0 })
+    }
+  }
+
   @quota = quota
-  @common.set_quota(quota)
+  @common.set_quota(common_quota(quota, @reserved))
 }
 
 // True if the account has this quota, and has only paid as much debt as that has room for.
 pub spec fn Account.has_new_quota(self, quota: Micros, was: Account) -> Bool {
-  @quota == quota and @period == was.period and @common.has_new_quota(quota, was.common)
+  @quota == quota and @period == was.period and @common.has_new_quota(@common.quota, was.common)
 }
 
 // Returns the size that a child's reserve was last set to.
@@ -119,7 +223,7 @@ pub fn Account.set_reserve(edit self, child: Child, size: Micros) {
   proved require @allows_reserve(child, size)
 
   @next_reserved = @next_reserved - @next_size(child) + size
-  @reserves[child] = Reserve { next_size: size }
+  @reserves[child] = Reserve { ..@reserve(child), next_size: size }
 }
 
 // Ends the reserve of a child that has been removed.

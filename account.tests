@@ -7,6 +7,6 @@ test "the next period starts at a multiple of the period" {
 
 test "the quota comes back just as the period ends" {
   var account = company()
-  account.charge(20)
-  expect [0, 99, 100].map(now => account.remaining(now)) == [10, 10, 30]
+  _ = account.charge(none, 20)
+  expect [0, 99, 100].map(now => account.remaining(none, now)) == [10, 10, 30]
 }

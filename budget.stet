@@ -11,7 +11,7 @@ pub type Period = u64 where 1 <= it <= 1 << 60
 pub type Instant = Int where 0 <= it <= 1 << 53
 
 // A sum of Micros. It would take 2^63 of the largest to overflow it.
-type Total = i128 where it >= 0
+pub type Total = i128 where it >= 0
 
 pub spec data Sum { micros: Int }
 

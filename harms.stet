@@ -27,14 +27,14 @@ pub fn a_wait_is_never_too_long(
   // The group that set the wait is still in the same period, so it's still spent.
   chain = ledger.chain(ledger.find(name))
   for at, id in chain {
-    invariant every seen in chain[..at] {
-      not (ledger.is_spent(seen, now)
-        and wait == ledger.groups.at(seen).account.time_to_next_period(now))
+    invariant every seen in 0..at {
+      not (ledger.is_spent(chain, seen, now)
+        and wait == ledger.groups.at(chain[seen]).account.time_to_next_period(now))
     }
 
-    if ledger.remaining(id, now) == 0
+    if ledger.remaining(chain, at, now) == 0
         and ledger.groups.at(id).account.time_to_next_period(now) == wait {
-      return ledger.remaining(id, later) == 0 and ledger.usable(name, later) == 0
+      return ledger.remaining(chain, at, later) == 0 and ledger.usable(name, later) == 0
     }
   }
 
@@ -60,11 +60,12 @@ pub fn a_removal_changes_no_other_group(
   for at, id in chain {
     invariant at <= chain_after.size and chain_after.get(at) == chain.get(at)
     invariant every i in 0..at { chain_after[i] == chain[i] }
-    invariant every done in chain[..at] {
-      after.remaining(done, now) == before.remaining(done, now)
+    invariant every done in 0..at {
+      after.remaining(chain, done, now) == before.remaining(chain, done, now)
     }
 
-    if chain_after[at] != id or after.remaining(id, now) != before.remaining(id, now) {
+    if chain_after[at] != id
+        or after.remaining(chain, at, now) != before.remaining(chain, at, now) {
       return false
     }
   }

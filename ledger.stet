@@ -3,7 +3,7 @@
 part harms
 
 import idmap { Groups, Id, IdMap, NamedIdMap }
-import ./account { Account, Child }
+import ./account { Account, Child, Payer }
 import ./budget { Instant, Micros, Period, Share }
 
 // Why a call was refused. A call that's refused changes nothing.
@@ -45,10 +45,21 @@ type Group {
 
 fn as_child(group: Id<Group>) -> Child { Child(group.number()) }
 
+// Returns the child that a unit comes through to reach a group in its chain, or none for its own.
+fn child_below(chain: [Id<Group>], at: Int) -> Child? {
+  if at == 0 { none } else { as_child(chain[at - 1]) }
+}
+
 // A unit that has been admitted and not yet reported. It keeps its own copy of its group's chain,
 // so that the ancestors can still be charged if the group is removed.
-type Unit { chain: List<Id<Group>>, expected: Micros, admitted_at: Instant }
-  claim @chain.size > 0 and is_distinct(@chain)
+type Unit {
+  chain: List<Id<Group>>,
+  // The part that paid, for each group in the chain.
+  payers: List<Payer>,
+  expected: Micros,
+  admitted_at: Instant,
+}
+  claim @chain.size > 0 and is_distinct(@chain) and @payers.size == @chain.size
 
 spec fn is_distinct(ids: [Id<Group>]) -> Bool {
   every j in 0..ids.size {
@@ -235,25 +246,27 @@ fn Ledger.account(self, group: Id<Group>, now: Instant) -> Account {
   @groups.at(group).account.as_of(now)
 }
 
-fn Ledger.remaining(self, group: Id<Group>, now: Instant) -> Micros {
-  proved require @groups.has(group)
-  claim result == @account(group, now).left()
+// Returns the remaining quota of one of the groups in a chain, for a unit of the first.
+fn Ledger.remaining(self, chain: [Id<Group>], at: Int, now: Instant) -> Micros {
+  proved require 0 <= at < chain.size and @groups.has(chain[at])
+  claim result == @account(chain[at], now).left(child_below(chain, at))
 
-  @groups.at(group).account.remaining(now)
+  @groups.at(chain[at]).account.remaining(child_below(chain, at), now)
 }
 
 // Returns the smallest remaining quota among a group and its ancestors.
 pub fn Ledger.usable(self, name: Str, now: Instant) -> Micros fails Refusal {
   claim succeeds == @has(name)
   claim if @groups.find(name) is some(group) {
+    groups = @chain(group)
     succeeds
-      and @chain(group).all(id => result <= @remaining(id, now))
-      and @chain(group).any(id => result == @remaining(id, now))
+      and (every at in 0..groups.size { result <= @remaining(groups, at, now) })
+      and any at in 0..groups.size { result == @remaining(groups, at, now) }
   }
 
   chain = @chain(@find(name))
-  var least = @remaining(chain[0], now)
-  for i in 1..chain.size { least = min(least, @remaining(chain[i], now)) }
+  var least = @remaining(chain, 0, now)
+  for at in 1..chain.size { least = min(least, @remaining(chain, at, now)) }
 
   least
 }
@@ -262,15 +275,15 @@ pub fn Ledger.usable(self, name: Str, now: Instant) -> Micros fails Refusal {
 // none if they all have quota left.
 fn Ledger.time_to_wait(self, chain: [Id<Group>], now: Instant) -> Period? {
   proved require every id in chain { @groups.has(id) }
-  claim (result is none) == every id in chain { not @is_spent(id, now) }
-  claim if result is some(wait) { @is_limiting_wait(wait, chain, now) }
+  claim (result is none) == every at in 0..chain.size { not @is_spent(chain, at, now) }
+  claim if result is some(wait) { @is_limiting_wait(wait, chain, chain.size, now) }
 
   var longest: Period? = none
   for at, id in chain {
-    invariant (longest is none) == every seen in chain[..at] { not @is_spent(seen, now) }
-    invariant if longest is some(wait) { @is_limiting_wait(wait, chain[..at], now) }
+    invariant (longest is none) == every seen in 0..at { not @is_spent(chain, seen, now) }
+    invariant if longest is some(wait) { @is_limiting_wait(wait, chain, at, now) }
 
-    if @remaining(id, now) > 0 { continue }
+    if @remaining(chain, at, now) > 0 { continue }
     wait = @groups.at(id).account.time_to_next_period(now)
     longest = if longest is some(other) { max(other, wait) } else { wait }
   }
@@ -278,15 +291,26 @@ fn Ledger.time_to_wait(self, chain: [Id<Group>], now: Instant) -> Period? {
   longest
 }
 
-spec fn Ledger.is_spent(self, id: Id<Group>, now: Instant) -> Bool { @remaining(id, now) == 0 }
+spec fn Ledger.is_spent(self, chain: [Id<Group>], at: Int, now: Instant) -> Bool {
+  @account(chain[at], now).left(child_below(chain, at)) == 0
+}
 
-// True if `wait` ends as a spent group's next period starts, and no spent group's starts later.
-spec fn Ledger.is_limiting_wait(self, wait: Int, chain: [Id<Group>], now: Instant) -> Bool {
-  (any id in chain {
-    @is_spent(id, now) and wait == @groups.at(id).account.time_to_next_period(now)
+// True if `wait` ends as a spent group's next period starts, and no spent group's starts later,
+// among the first `count` groups in `chain`.
+spec fn Ledger.is_limiting_wait(
+  self,
+  wait: Int,
+  chain: [Id<Group>],
+  count: Int,
+  now: Instant,
+) -> Bool {
+  (any at in 0..count {
+    @is_spent(chain, at, now) and wait == @groups.at(chain[at]).account.time_to_next_period(now)
   })
-    and every id in chain {
-      if @is_spent(id, now) { wait >= @groups.at(id).account.time_to_next_period(now) }
+    and every at in 0..count {
+      if @is_spent(chain, at, now) {
+        wait >= @groups.at(chain[at]).account.time_to_next_period(now)
+      }
     }
 }
 
@@ -298,7 +322,10 @@ pub fn Ledger.try_admit(edit self, name: Str, expected: Micros, now: Instant) ->
 
   claim succeeds == before.has(name)
   claim if fails or result is :wait(_) { identical(self, before) }
-  claim if succeeds and result is :wait(wait) { before.is_limiting_wait(wait, groups, now) }
+  claim if succeeds and result is :wait(wait) {
+    before.is_limiting_wait(wait, groups, groups.size, now)
+  }
+
   claim if succeeds and result is :admitted(ticket) {
     @unit(ticket) is some(unit)
       and unit.chain == groups
@@ -310,9 +337,10 @@ pub fn Ledger.try_admit(edit self, name: Str, expected: Micros, now: Instant) ->
     before.unit(ticket) is none and @keeps_other_tickets(ticket, before)
   }
 
-  claim if succeeds and result is :admitted(_) {
-    every id in groups {
-      not before.is_spent(id, now) and @is_charged(id, expected, before, now)
+  claim if succeeds and result is :admitted(ticket) and @unit(ticket) is some(unit) {
+    every at in 0..groups.size {
+      not before.is_spent(groups, at, now)
+        and @is_charged(groups, at, expected, unit.payers[at], before, now)
     }
   }
 
@@ -320,7 +348,7 @@ pub fn Ledger.try_admit(edit self, name: Str, expected: Micros, now: Instant) ->
   claim if succeeds and result is :admitted(_) {
     every id in groups {
       account = @groups.at(id).account
-      account.common.admitted.micros - expected < account.quota
+      account.admitted - expected < account.quota
     }
   }
 
@@ -331,6 +359,7 @@ pub fn Ledger.try_admit(edit self, name: Str, expected: Micros, now: Instant) ->
   chain = @chain(@find(name))
   if @time_to_wait(chain, now) is some(wait) { return :wait(wait) }
 
+  var payers = List<Payer>()
   for at, id in chain {
     invariant every other: Id<Group> {
       @groups.has(other) == before.groups.has(other)
@@ -338,25 +367,31 @@ pub fn Ledger.try_admit(edit self, name: Str, expected: Micros, now: Instant) ->
         and (chain[..at].has(other) or @keeps(other, before))
     }
 
-    invariant every done in chain[..at] { @is_charged(done, expected, before, now) }
+    invariant payers.size == at
+    invariant every done in 0..at {
+      @is_charged(chain, done, expected, payers[done], before, now)
+    }
 
     edit group = @groups.at(id)
     group.account.catch_up(now)
-    group.account.charge(expected)
+    payers.push(group.account.charge(child_below(chain, at), expected))
   }
 
-  :admitted(Ticket(@running.add(Unit { chain, expected, admitted_at: now }).number()))
+  :admitted(Ticket(@running.add(Unit { chain, payers, expected, admitted_at: now }).number()))
 }
 
 // True if a group has been charged `expected` more than it had `before`, and nothing else.
 spec fn Ledger.is_charged(
   self,
-  id: Id<Group>,
+  chain: [Id<Group>],
+  at: Int,
   expected: Micros,
+  payer: Payer,
   before: Ledger,
   now: Instant,
 ) -> Bool {
-  @groups.at(id).account.is_charged(expected, before.account(id, now))
+  was = before.account(chain[at], now)
+  @groups.at(chain[at]).account.is_charged(child_below(chain, at), expected, payer, was)
 }
 
 fn Ledger.unit(self, ticket: Ticket) -> read Unit? { @running.get(Id.from_number(u64(ticket))) }
@@ -368,15 +403,7 @@ pub fn Ledger.report(edit self, ticket: Ticket, actual: Micros, now: Instant) fa
   claim succeeds == (before.unit(ticket) is not none) and @unit(ticket) is none
   claim if fails { identical(self, before) }
   claim @keeps_other_tickets(ticket, before)
-  claim if before.unit(ticket) is some(unit) {
-    every id: Id<Group> {
-      if unit.chain.has(id) and before.groups.has(id) {
-        @is_settled(id, unit, actual, before, now)
-      } else {
-        @keeps(id, before)
-      }
-    }
-  }
+  claim if before.unit(ticket) is some(unit) { @has_settled(unit, actual, before, now) }
 
   unit = @running.remove(Id.from_number(u64(ticket))) else fail :unknown_ticket
 
@@ -390,13 +417,13 @@ pub fn Ledger.report(edit self, ticket: Ticket, actual: Micros, now: Instant) fa
         and (unit.chain[..at].has(other) or @keeps(other, before))
     }
 
-    invariant every done in unit.chain[..at] {
-      if before.groups.has(done) { @is_settled(done, unit, actual, before, now) }
+    invariant every done in 0..at {
+      if before.groups.has(unit.chain[done]) { @is_settled(done, unit, actual, before, now) }
     }
 
     edit group = @groups.get(id) else continue
     group.account.catch_up(now)
-    group.account.report(unit.expected, taken)
+    group.account.report(child_below(unit.chain, at), unit.payers[at], unit.expected, taken)
   }
 }
 
@@ -416,13 +443,7 @@ pub fn Ledger.abandon(edit self, ticket: Ticket, now: Instant) fails Refusal {
   claim if fails { identical(self, before) }
   claim @keeps_other_tickets(ticket, before)
   claim if before.unit(ticket) is some(unit) {
-    every id: Id<Group> {
-      if unit.chain.has(id) and before.groups.has(id) {
-        @is_settled(id, unit, unit.cost_if_abandoned(now), before, now)
-      } else {
-        @keeps(id, before)
-      }
-    }
+    @has_settled(unit, unit.cost_if_abandoned(now), before, now)
   }
 
   unit = @unit(ticket) else fail :unknown_ticket
@@ -430,15 +451,27 @@ pub fn Ledger.abandon(edit self, ticket: Ticket, now: Instant) fails Refusal {
   @report(ticket, cost, now)
 }
 
+// True if the unit is settled with each group in its chain that remains, and with no other.
+spec fn Ledger.has_settled(self, unit: Unit, actual: Micros, before: Ledger, now: Instant) -> Bool {
+  (every at in 0..unit.chain.size {
+    if before.groups.has(unit.chain[at]) { @is_settled(at, unit, actual, before, now) }
+  })
+    and every id: Id<Group> {
+      if not (unit.chain.has(id) and before.groups.has(id)) { @keeps(id, before) }
+    }
+}
+
 // True if a group's current period is as it was `before`, and its next one has the unit's overrun.
 spec fn Ledger.is_settled(
   self,
-  id: Id<Group>,
+  at: Int,
   unit: Unit,
   actual: Micros,
   before: Ledger,
   now: Instant,
 ) -> Bool {
   taken = if before.groups.has(unit.chain[0]) { actual } else { max(actual, unit.expected) }
-  @groups.at(id).account.is_settled(unit.expected, taken, before.account(id, now))
+  account = @groups.at(unit.chain[at]).account
+  was = before.account(unit.chain[at], now)
+  account.is_settled(child_below(unit.chain, at), unit.payers[at], unit.expected, taken, was)
 }

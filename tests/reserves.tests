@@ -1,6 +1,8 @@
 // Tests reserves through the gate's own methods, on the simulated clock.
 
+import tasks
 import ../budget { Micros, Share }
+import ../ledger { Ticket }
 import ../workgate { Gate }
 
 fn per_half_second(quota: Micros) -> Share { Share { quota_micros: quota, period_micros: 500_000 } }
@@ -62,4 +64,118 @@ test "a removed group's reserve doesn't count against its siblings, or pass to i
   gate.add_group("small", "company", per_half_second(1_000_000))
   gate.set_reserve("big", 50_000)
   expect all_reserves(gate) == [0, 50_000, 0]
+}
+
+fn next_period() { _ = tasks.sleep(500ms) }
+
+// Moves on to the next period, and returns the usable time of company, big and small in it.
+fn usable_next(gate: Gate) -> List<Micros> {
+  next_period()
+  all_usable(gate)
+}
+
+fn admit(edit gate: Gate, name: Str, expected: Micros) -> Ticket {
+  :admitted(ticket) = gate.try_admit(name, expected) else panic("{name} should have time left")
+  ticket
+}
+
+fn run(edit gate: Gate, name: Str, expected: Micros) {
+  gate.report(admit(edit gate, name, expected), expected)
+}
+
+test "a reserve is kept for its group, and those under it" {
+  var gate = company()
+  expect usable_next(gate) == [30_000, 30_000, 50_000]
+  for _ in 0..3 { run(edit gate, "big", 10_000) }
+  expect gate.try_admit("big", 10_000) == :wait(500_000)
+  expect all_usable(gate) == [0, 0, 20_000]
+
+  gate.add_group("job", "small", Share { quota_micros: 25_000, period_micros: 3_600_000_000 })
+  expect gate.usable_micros("job") == 20_000
+  run(edit gate, "job", 8000)
+  expect gate.usable_micros("job") == 12_000
+  expect all_usable(gate) == [0, 0, 12_000]
+}
+
+test "a reserve with time left pays for the whole unit" {
+  var gate = company()
+  next_period()
+  run(edit gate, "small", 15_000)
+  run(edit gate, "small", 10_000)
+  expect all_usable(gate) == [25_000, 25_000, 25_000]
+  expect usable_next(gate) == [30_000, 30_000, 45_000]
+}
+
+test "the common part pays once the reserve is spent, and is settled with" {
+  var gate = company()
+  next_period()
+  run(edit gate, "small", 20_000)
+  ticket = admit(edit gate, "small", 1000)
+  expect all_usable(gate) == [29_000, 29_000, 29_000]
+  next_period()
+  gate.report(ticket, 41_000)
+  expect usable_next(gate) == [0, 0, 20_000]
+}
+
+test "a sibling's oversized unit only cuts a reserve short in the period that admits it" {
+  var gate = company()
+  next_period()
+  run(edit gate, "big", 100_000)
+  expect all_usable(gate) == [0, 0, 0]
+  expect gate.try_admit("small", 1) == :wait(500_000)
+  expect usable_next(gate) == [0, 0, 20_000]
+  expect usable_next(gate) == [0, 0, 20_000]
+  expect usable_next(gate) == [20_000, 20_000, 40_000]
+}
+
+// Returns a gate in period 1, in which a unit of small has just overrun by 30,000.
+fn after_an_overrun() -> Gate {
+  var gate = company()
+  next_period()
+  gate.report(admit(edit gate, "small", 5000), 35_000)
+  gate
+}
+
+test "a reserve pays for its own overruns" {
+  gate = after_an_overrun()
+  expect all_usable(gate) == [30_000, 30_000, 45_000]
+  expect usable_next(gate) == [30_000, 30_000, 30_000]
+  expect usable_next(gate) == [30_000, 30_000, 40_000]
+}
+
+test "a reserve pays for its own dropped permits" {
+  var gate = company()
+  next_period()
+  ticket = admit(edit gate, "small", 5000)
+  _ = tasks.sleep(15ms)
+  gate.abandon(ticket)
+  expect usable_next(gate) == [30_000, 30_000, 40_000]
+}
+
+test "a pause stops every part, and their debts wait" {
+  var gate = after_an_overrun()
+  gate.set_quota("company", 0)
+  expect all_usable(gate) == [0, 0, 0]
+  expect usable_next(gate) == [0, 0, 0]
+  expect usable_next(gate) == [0, 0, 0]
+  gate.set_quota("company", 50_000)
+  expect all_usable(gate) == [30_000, 30_000, 30_000]
+  expect usable_next(gate) == [30_000, 30_000, 40_000]
+}
+
+test "reserves may take the whole quota" {
+  var gate = company()
+  gate.set_reserve("big", 30_000)
+  expect usable_next(gate) == [0, 30_000, 20_000]
+}
+
+test "a quota below this period's reserves still limits the whole group" {
+  var gate = company()
+  next_period()
+  gate.set_reserve("small", 1000)
+  gate.set_quota("company", 5000)
+  expect all_usable(gate) == [0, 0, 5000]
+  run(edit gate, "small", 5000)
+  expect all_usable(gate) == [0, 0, 0]
+  expect usable_next(gate) == [4000, 4000, 5000]
 }
