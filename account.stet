@@ -6,14 +6,17 @@ import ./budget { Budget, Instant, Micros, Period, Share, Total }
 // Tells one of a group's children from any other that it has ever had.
 pub type Child = distinct u64
 
-// The part that paid for a unit.
-pub type Payer = common | reserve
+// The part that paid for a unit. A reserve is known by its `since`, in case it ends and the child
+// is given another.
+pub type Payer = common | reserve(Instant)
 
 pub type Reserve {
   // Its size in the period that its budget describes. That's the budget's quota, except in a pause.
   pub readonly size: Micros = 0,
   // The size that was last set, which applies from the next period.
   pub readonly next_size: Micros = 0,
+  // The last period in which the child had no reserve.
+  pub readonly since: Instant = 0,
   pub readonly budget: Budget = Budget(0),
 }
 
@@ -21,8 +24,18 @@ pub type Reserve {
 fn Reserve.in_period(self, period_number: Instant, is_paused: Bool) -> Reserve {
   if period_number <= @budget.period_number { return self }
 
+  // It has ended, and the common part has taken over what it owed.
+  if @next_size == 0 {
+    return Reserve { since: period_number, budget: Budget(0).in_period(period_number, 0) }
+  }
+
   budget = @budget.in_period(period_number, if is_paused { 0 } else { @next_size })
   Reserve { ..self, size: @next_size, budget }
+}
+
+// Returns what the reserve will pass to the common part when this period ends.
+fn Reserve.passed_on(self, period_number: Instant) -> Total {
+  if @next_size == 0 and @budget.period_number == period_number { @budget.owed() } else { 0 }
 }
 
 pub type Account {
@@ -36,7 +49,14 @@ pub type Account {
   // The total of the reserves in this period, and as last set.
   pub readonly reserved: Micros = 0,
   pub readonly next_reserved: Micros = 0,
+  // What's owed by the reserves that were last set to 0, and by those of the children that were
+  // removed in this period. The common part takes both over when the period ends.
+  pub readonly ending_owe: Total = 0,
+  pub readonly removed_owe: Total = 0,
+  // A removed child's reserve isn't kept, but it pays some of its debt if a pause ends.
+  pub readonly removed_owe_if_resumed: Total = 0,
 }
+  claim @ending_owe == @reserves.values().sum(reserve => reserve.passed_on(@common.period_number))
   claim @next_reserved == @reserves.values().sum(reserve => reserve.next_size)
   claim @quota == 0 or @next_reserved <= @quota
   claim @common.quota == max(@quota - @reserved, 0)
@@ -72,7 +92,7 @@ fn Account.period_number_at(self, now: Instant) -> Instant {
 }
 
 fn Account.common_in(self, period_number: Instant) -> Budget {
-  @common.in_period(period_number, common_quota(@quota, @next_reserved))
+  @common.in_period(period_number, common_quota(@quota, @next_reserved), @ending_owe + @removed_owe)
 }
 
 fn Account.reserve_in(self, child: Child, period_number: Instant) -> Reserve {
@@ -82,6 +102,13 @@ fn Account.reserve_in(self, child: Child, period_number: Instant) -> Reserve {
 // Returns a child's reserve as it stands in the account's period. Its size is 0 if there's none.
 pub fn Account.reserve(self, child: Child) -> Reserve { @reserve_in(child, @common.period_number) }
 
+// Stores a reserve that's up to date, and keeps the totals in step.
+fn Account.put(edit self, child: Child, reserve: Reserve) {
+  was = @reserves.put(child, reserve) else Reserve {}
+  @next_reserved = @next_reserved - was.next_size + reserve.next_size
+  @ending_owe += reserve.passed_on(@common.period_number) - was.passed_on(@common.period_number)
+}
+
 // Settles any periods that have ended since the account was used.
 pub fn Account.catch_up(edit self, now: Instant) {
   period_number = @period_number_at(now)
@@ -90,6 +117,9 @@ pub fn Account.catch_up(edit self, now: Instant) {
   @common = @common_in(period_number)
   @admitted = 0
   @reserved = @next_reserved
+  @ending_owe = 0
+  @removed_owe = 0
+  @removed_owe_if_resumed = 0
 }
 
 // Returns the account as it stands at `now`. It makes a copy, so it's only for claims.
@@ -129,9 +159,9 @@ pub fn Account.charge(edit self, child: Child?, expected: Micros) -> Payer {
     var reserve = @reserve(owner)
     if reserve.budget.remaining() > 0 {
       reserve.budget.charge(expected)
-      @reserves[owner] = reserve
+      @put(owner, reserve)
       @admitted += expected
-      return :reserve
+      return :reserve(reserve.since)
     }
   }
 
@@ -150,20 +180,27 @@ pub spec fn Account.is_charged(
 ) -> Bool {
   @admitted == was.admitted + expected
     and if child is some(owner) and was.reserve(owner).budget.remaining() > 0 {
-      payer == :reserve and @reserve(owner).budget.is_charged(expected, was.reserve(owner).budget)
+      payer == :reserve(was.reserve(owner).since)
+        and @reserve(owner).budget.is_charged(expected, was.reserve(owner).budget)
     } else {
       payer == :common and @common.is_charged(expected, was.common)
     }
 }
 
-// Records how long a unit really took, for the next period of the part that paid to settle.
+// True if `payer` is the reserve that the child has now.
+fn Account.is_paying(self, child: Child, payer: Payer) -> Bool {
+  payer is :reserve(since) and @reserve(child).size > 0 and @reserve(child).since == since
+}
+
+// Records how long a unit really took, for the next period of the part that paid to settle. If
+// that was a reserve that has ended, or whose child has been removed, the common part settles it.
 pub fn Account.report(edit self, child: Child?, payer: Payer, expected: Micros, actual: Micros) {
   claim @is_settled(child, payer, expected, actual, old self)
 
-  if child is some(owner) and payer is :reserve {
+  if child is some(owner) and @is_paying(owner, payer) {
     var reserve = @reserve(owner)
     reserve.budget.report(expected, actual)
-    @reserves[owner] = reserve
+    @put(owner, reserve)
   } else {
     @common.report(expected, actual)
   }
@@ -179,7 +216,7 @@ pub spec fn Account.is_settled(
   was: Account,
 ) -> Bool {
   @admitted == was.admitted
-    and if child is some(owner) and payer is :reserve {
+    and if child is some(owner) and was.is_paying(owner, payer) {
       @reserve(owner).budget.is_settled(expected, actual, was.reserve(owner).budget)
     } else {
       @common.is_settled(expected, actual, was.common)
@@ -199,6 +236,9 @@ pub fn Account.set_quota(edit self, quota: Micros) {
       reserve = reserve.in_period(@common.period_number, was_paused)
       reserve.budget.set_quota(if was_paused { reserve.size } else { 0 })
     }
+
+    @ending_owe = @reserves.values().sum(reserve => reserve.passed_on(@common.period_number))
+    if was_paused { @removed_owe = @removed_owe_if_resumed }
   }
 
   @quota = quota
@@ -222,12 +262,20 @@ pub fn Account.allows_reserve(self, child: Child, size: Micros) -> Bool {
 pub fn Account.set_reserve(edit self, child: Child, size: Micros) {
   proved require @allows_reserve(child, size)
 
-  @next_reserved = @next_reserved - @next_size(child) + size
-  @reserves[child] = Reserve { ..@reserve(child), next_size: size }
+  @put(child, Reserve { ..@reserve(child), next_size: size })
 }
 
-// Ends the reserve of a child that has been removed.
-pub fn Account.remove_child(edit self, child: Child) {
-  reserve = @reserves.swap_remove(child) else return
-  @next_reserved -= reserve.next_size
+// Closes the reserve of a child that has been removed. Its time stays out of the common part until
+// the period ends.
+pub fn Account.remove_child(edit self, child: Child, now: Instant) {
+  if not @reserves.has(child) { return }
+
+  @catch_up(now)
+  var reserve = @reserve(child)
+  @put(child, Reserve {})
+  @reserves.swap_remove(child)
+
+  @removed_owe += reserve.budget.owed()
+  reserve.budget.set_quota(reserve.size)
+  @removed_owe_if_resumed += reserve.budget.owed()
 }

@@ -52,6 +52,12 @@ pub spec fn Budget.charged(self) -> Int { @used + @debt }
 // What the next period will be charged before it admits anything.
 pub spec fn Budget.carried(self) -> Int { max(@debt - @unused, 0) + @overrun }
 
+pub fn Budget.owed(self) -> Total {
+  claim result == @carried()
+
+  max(@debt - @unused, 0) + @overrun
+}
+
 // How far this period's charges go past its quota.
 pub spec fn Budget.excess(self) -> Int { max(@charged() - @quota, 0) }
 
@@ -62,14 +68,20 @@ pub fn Budget.remaining(self) -> Micros {
 }
 
 // Returns the budget as it stands in a period, if each one since it was used has had `quota`.
-pub fn Budget.in_period(self, period_number: Instant, quota: Micros) -> Budget {
+// The first of those is also charged `inherited`.
+pub fn Budget.in_period(
+  self,
+  period_number: Instant,
+  quota: Micros,
+  inherited: Total = 0,
+) -> Budget {
   spec ended = period_number - @period_number
 
   claim if ended <= 0 { identical(result, self) }
   claim if ended > 0 {
     result.period_number == period_number
       and result.quota == quota
-      and result.charged() == max(@carried() - (ended - 1) * quota, 0)
+      and result.charged() == max(@carried() + inherited - (ended - 1) * quota, 0)
       and result.debt == result.excess()
       and result.overrun == 0
       and result.unused == 0
@@ -80,8 +92,7 @@ pub fn Budget.in_period(self, period_number: Instant, quota: Micros) -> Budget {
 
   // Each period in between admitted nothing, so its whole quota went to the debt.
   idle_periods = period_number - @period_number - 1
-  carried = max(@debt - @unused, 0) + @overrun
-  owed = max(carried - i128(idle_periods) * i128(quota), 0)
+  owed = max(@owed() + inherited - i128(idle_periods) * i128(quota), 0)
   used = u64(min(owed, i128(quota)))
   Budget { quota, period_number, used, debt: owed - used }
 }

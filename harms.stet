@@ -53,7 +53,7 @@ pub fn a_removal_changes_no_other_group(
   if other == removed { return true }
   group = before.groups.find(other) else return true
   var after = copy before
-  after.remove_group(removed) catch _ { return true }
+  after.remove_group(removed, now) catch _ { return true }
 
   chain = before.chain(group)
   chain_after = after.chain(group)

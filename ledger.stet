@@ -175,7 +175,7 @@ pub fn Ledger.add_group(edit self, name: Str, parent: Str?, share: Share) fails 
 }
 
 // Removes a group that has no children. Its ancestors keep all that it was charged.
-pub fn Ledger.remove_group(edit self, name: Str) fails Refusal {
+pub fn Ledger.remove_group(edit self, name: Str, now: Instant) fails Refusal {
   spec target = old @groups.find(name)
 
   claim succeeds == (target is some(id) and (old @parents).members_of(id).is_empty())
@@ -188,7 +188,7 @@ pub fn Ledger.remove_group(edit self, name: Str) fails Refusal {
   group = @find(name)
   if not @parents.members_of(group).is_empty() { fail :has_children(name) }
   if @parents.remove_member(group) is some(parent) {
-    @groups.at(parent).account.remove_child(as_child(group))
+    @groups.at(parent).account.remove_child(as_child(group), now)
   }
 
   _ = @groups.remove(group)

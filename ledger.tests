@@ -37,22 +37,22 @@ test "a name has to be new, and a parent has to exist" {
   expect ledger.add_group("loop", "loop", per_hundred(1)) fails :unknown_group("loop")
   expect ledger.usable("loop", 0) fails :unknown_group("loop")
   expect ledger.set_quota("loop", 1, 0) fails :unknown_group("loop")
-  expect ledger.remove_group("loop") fails :unknown_group("loop")
+  expect ledger.remove_group("loop", 0) fails :unknown_group("loop")
   expect ledger.all_usable(0) == [50, 50, 30, 30]
 }
 
 test "a group can be removed once its children are" {
   var ledger = company()
-  expect ledger.remove_group("search") fails :has_children("search")
-  ledger.remove_group("indexing")
-  ledger.remove_group("search")
+  expect ledger.remove_group("search", 0) fails :has_children("search")
+  ledger.remove_group("indexing", 0)
+  ledger.remove_group("search", 0)
   expect ledger.usable("search", 0) fails :unknown_group("search")
   expect ledger.usable("ads", 0) == 50
 }
 
 test "a group that takes a removed one's place inherits none of its links" {
   var ledger = company()
-  ledger.remove_group("ads")
+  ledger.remove_group("ads", 0)
   ledger.add_group("ads", none, per_hundred(80))
   expect ledger.all_usable(0) == [50, 80, 30, 30]
 }
@@ -133,7 +133,7 @@ test "a unit can only be reported once" {
 test "removing a group returns its unused charges to no one" {
   var ledger = company()
   ticket = ledger.admit("ads", 70, 0)
-  ledger.remove_group("ads")
+  ledger.remove_group("ads", 0)
   expect ledger.usable("company", 1) == 0
 
   ledger.report(ticket, 1, 2)
@@ -143,7 +143,7 @@ test "removing a group returns its unused charges to no one" {
 test "a removed group's overrun goes to its ancestors, and not to a group that took its name" {
   var ledger = company()
   ticket = ledger.admit("ads", 10, 0)
-  ledger.remove_group("ads")
+  ledger.remove_group("ads", 0)
   ledger.add_group("ads", none, per_hundred(80))
   ledger.report(ticket, 45, 45)
   expect ledger.all_usable(100) == [15, 80, 15, 15]
@@ -185,7 +185,7 @@ test "a unit that's abandoned periods later is charged against the periods after
 test "a removed group's abandoned unit is charged to the ancestors that remain" {
   var ledger = company()
   ticket = ledger.admit("ads", 10, 0)
-  ledger.remove_group("ads")
+  ledger.remove_group("ads", 0)
   ledger.add_group("ads", none, per_hundred(80))
   ledger.abandon(ticket, 45)
   expect ledger.all_usable(100) == [15, 80, 15, 15]

@@ -42,9 +42,9 @@ export fn Gate.add_group(edit self, name: Str, parent: Str?, share: Share) fails
 // Removes a group that has no children.
 export fn Gate.remove_group(edit self, name: Str) fails Refusal {
   claim Ledger.remove_group.calls.size == 1 and succeeds == (Ledger.remove_group returned _)
-  claim before Ledger.remove_group(_, group) { group == name }
+  claim before Ledger.remove_group(_, group, now) { group == name and (old self).is_now(now) }
 
-  @ledger.remove_group(name)
+  @ledger.remove_group(name, @now())
 }
 
 // Changes a group's quota, starting with the period that's under way.

@@ -179,3 +179,104 @@ test "a quota below this period's reserves still limits the whole group" {
   expect all_usable(gate) == [0, 0, 0]
   expect usable_next(gate) == [4000, 4000, 5000]
 }
+
+fn end_reserve(edit gate: Gate, is_removed: Bool) {
+  if is_removed { gate.remove_group("small") } else { gate.set_reserve("small", 0) }
+}
+
+// Returns big's usable time in this period and the next two.
+fn usable_of_big(gate: Gate) -> List<Micros> {
+  List.filled_by(3, later => {
+    if later > 0 { next_period() }
+    gate.usable_micros("big")
+  })
+}
+
+test "a reserve's time and debt pass to the common part when the next period starts" {
+  var gate = after_an_overrun()
+  end_reserve(edit gate, each(true, false))
+  expect usable_of_big(gate) == [30_000, 20_000, 50_000]
+}
+
+test "a report in a reserve's last period is passed on too" {
+  var gate = company()
+  next_period()
+  ticket = admit(edit gate, "small", 5000)
+  end_reserve(edit gate, each(true, false))
+  gate.report(ticket, 35_000)
+  expect usable_of_big(gate) == [30_000, 20_000, 50_000]
+}
+
+test "the common part's unused time doesn't pay an ending reserve's debt" {
+  var gate = company()
+  next_period()
+  ticket = admit(edit gate, "big", 10_000)
+  run(edit gate, "small", 25_000)
+  end_reserve(edit gate, each(true, false))
+  gate.report(ticket, 0)
+  expect usable_of_big(gate) == [15_000, 45_000, 50_000]
+}
+
+test "an ending reserve pays its debt once when a pause ends" {
+  var gate = after_an_overrun()
+  gate.set_quota("company", 0)
+  next_period()
+  end_reserve(edit gate, each(true, false))
+  for quota in [50_000, 0, 50_000] { gate.set_quota("company", u64(quota)) }
+  expect usable_of_big(gate) == [30_000, 40_000, 50_000]
+}
+
+test "a reserve that ends in a pause passes on all of its debt" {
+  var gate = after_an_overrun()
+  gate.set_quota("company", 0)
+  next_period()
+  end_reserve(edit gate, each(true, false))
+  next_period()
+  gate.set_quota("company", 50_000)
+  expect usable_of_big(gate) == [20_000, 50_000, 50_000]
+}
+
+test "a reserve that's set to 0 and back in one period keeps its debt" {
+  var gate = after_an_overrun()
+  gate.set_reserve("small", 0)
+  gate.set_reserve("small", 25_000)
+  expect usable_next(gate) == [25_000, 25_000, 25_000]
+  expect usable_next(gate) == [25_000, 25_000, 45_000]
+}
+
+test "an ended reserve's late report goes to the common part, and not to a new reserve" {
+  var gate = company()
+  next_period()
+  ticket = admit(edit gate, "small", 5000)
+  gate.set_reserve("small", 0)
+  next_period()
+  gate.set_reserve("small", 20_000)
+  if each(true, false) { next_period() }
+  gate.report(ticket, 15_000)
+  expect usable_next(gate) == [20_000, 20_000, 40_000]
+}
+
+test "a removed group's reserve is open to nobody, even a new group of that name" {
+  var gate = company()
+  next_period()
+  gate.remove_group("small")
+  gate.add_group("small", "company", per_half_second(1_000_000))
+  expect all_usable(gate) == [30_000, 30_000, 30_000]
+  expect usable_next(gate) == [50_000, 50_000, 50_000]
+}
+
+test "debts of the largest size pass to the common part without overflow" {
+  most = u64.max_value()
+  var gate = company()
+  gate.set_quota("company", most)
+  gate.set_quota("small", most)
+  gate.set_reserve("small", most)
+  next_period()
+  for _ in 0..2 { gate.report(admit(edit gate, "small", 0), most) }
+  run(edit gate, "small", most - 1)
+  run(edit gate, "small", most)
+  end_reserve(edit gate, each(true, false))
+  expect usable_of_big(gate) == [0, 0, 0]
+  next_period()
+  expect gate.usable_micros("big") == 1
+}
