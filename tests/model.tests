@@ -1,5 +1,6 @@
 // Compares the gate with a slow model that lives through every microsecond.
 
+import random
 import ../budget { Share }
 import ../ledger { Decision, Ledger, Refusal, Ticket }
 import ../workgate { Gate }
@@ -27,6 +28,7 @@ type Step =
   | add(Name, Name?, Time, Length)
   | remove(Name)
   | set_quota(Name, Time)
+  | set_reserve(Name, Time)
   | admit(Name, Time)
   | report(u8, Time)
   | report_again(u8, Time)
@@ -40,6 +42,18 @@ type Team {
   parent: Int?,
   quota: Int,
   period: Int,
+  // Its reserve, as last set.
+  reserve: Int = 0,
+  admitted: Int = 0,
+}
+
+// A team's common part, or the reserve that it keeps for a child. One that has ended stays in the
+// model's list too.
+type Part {
+  team: Int,
+  child: Int?,
+  size: Int = 0,
+  has_ended: Bool = false,
   charged: Int = 0,
   // The most of `charged` that a quota has covered at any time in this period.
   covered: Int = 0,
@@ -47,11 +61,12 @@ type Team {
   unused: Int = 0,
 }
 
-type Running { ticket: Ticket, team: Int, expected: Int, held: Int = 0 }
+type Running { ticket: Ticket, team: Int, parts: List<Int>, expected: Int, held: Int = 0 }
 
 type Model {
   now: Int = 0,
   teams: List<Team> = [],
+  parts: List<Part> = [],
   running: List<Running> = [],
   reported: List<Ticket> = [],
 }
@@ -64,21 +79,83 @@ fn Model.chain(self, team: Int) -> List<Int> {
   chain
 }
 
-fn Model.left(self, team: Int) -> Int { max(@teams[team].quota - @teams[team].charged, 0) }
+fn Model.find_part(self, team: Int, child: Int?) -> Int? {
+  @parts.find_where(part => part.team == team and part.child == child and not part.has_ended)
+}
+
+fn Model.common(self, team: Int) -> Int {
+  @find_part(team, none) else panic("every team has a common part")
+}
+
+fn Model.quota_of(self, part: Part) -> Int {
+  quota = @teams[part.team].quota
+  if quota == 0 { return 0 }
+  if part.child is not none { return part.size }
+  max(
+    quota - @parts
+      .filter(other => other.team == part.team and not other.has_ended)
+      .sum(other => other.size),
+    0,
+  )
+}
+
+fn Model.left_in(self, part: Int) -> Int { max(@quota_of(@parts[part]) - @parts[part].charged, 0) }
+
+// Returns the parts of `team` that could pay for a unit of `worker`, with any reserve first.
+fn Model.payers(self, team: Int, worker: Int) -> List<Int> {
+  child = @chain(worker).first_where(each => @teams[each].parent == team)
+  if child is not none and @find_part(team, child) is some(reserve) {
+    return [reserve, @common(team)]
+  }
+
+  [@common(team)]
+}
+
+fn Model.left(self, team: Int, worker: Int) -> Int {
+  in_parts = @payers(team, worker).sum(part => @left_in(part))
+  min(in_parts, max(@teams[team].quota - @teams[team].admitted, 0))
+}
+
+fn Model.total_reserves(self, team: Int) -> Int {
+  @teams.filter(child => child.parent == team).sum(child => child.reserve)
+}
 
 fn Model.cover(edit self) {
-  for edit team in @teams {
-    team.covered = max(team.covered, min(team.charged, team.quota))
+  for at in 0..@parts.size {
+    @parts[at].covered = max(@parts[at].covered, min(@parts[at].charged, @quota_of(@parts[at])))
+  }
+}
+
+fn Model.start_period(edit self, team: Int) {
+  @teams[team].admitted = 0
+  for edit part in @parts {
+    if part.team != team { continue }
+    charged = max(part.charged - part.covered - part.unused, 0) + part.overrun
+    part = Part { ..part, charged, covered: 0, overrun: 0, unused: 0 }
+  }
+
+  for child in 0..@teams.size {
+    if @teams[child].parent != team { continue }
+    size = @teams[child].reserve
+    at = @find_part(team, child) else {
+      if size > 0 { @parts.push(Part { team, child, size }) }
+      continue
+    }
+
+    @parts[at].size = size
+    if size == 0 {
+      common = @common(team)
+      @parts[common].charged += @parts[at].charged
+      @parts[at].has_ended = true
+    }
   }
 }
 
 fn Model.tick(edit self) {
   @now += 1
   for edit unit in @running { unit.held += 1 }
-  for edit team in @teams {
-    if @now % team.period != 0 { continue }
-    charged = max(team.charged - team.covered - team.unused, 0) + team.overrun
-    team = Team { ..team, charged, covered: 0, overrun: 0, unused: 0 }
+  for team in 0..@teams.size {
+    if @now % @teams[team].period == 0 { @start_period(team) }
   }
 
   @cover()
@@ -86,7 +163,7 @@ fn Model.tick(edit self) {
 
 // Counts the microseconds until every spent group in the chain has started a new period.
 fn Model.wait(self, team: Int) -> Int {
-  var spent = @chain(team).filter(each => @left(each) == 0), wait = 0
+  var spent = @chain(team).filter(each => @left(each, team) == 0), wait = 0
   while not spent.is_empty() {
     wait += 1
     spent.retain(each => (@now + wait) % @teams[each].period != 0)
@@ -97,9 +174,10 @@ fn Model.wait(self, team: Int) -> Int {
 
 fn Model.settle(edit self, unit: Running, actual: Int) {
   @reported.push(unit.ticket)
-  for each in @chain(unit.team) {
-    @teams[each].overrun += max(actual - unit.expected, 0)
-    if @teams[unit.team].name is not none { @teams[each].unused += max(unit.expected - actual, 0) }
+  for paid in unit.parts {
+    at = if @parts[paid].has_ended { @common(@parts[paid].team) } else { paid }
+    @parts[at].overrun += max(actual - unit.expected, 0)
+    if @teams[unit.team].name is not none { @parts[at].unused += max(unit.expected - actual, 0) }
   }
 }
 
@@ -115,6 +193,7 @@ fn Model.step(edit self, edit gate: Gate, step: Step) {
         expect gate.add_group(name.name, under?.name, share) fails :name_taken(_)
       } else {
         gate.add_group(name.name, under?.name, share)
+        @parts.push(Part { team: @teams.size, child: none })
         @teams.push(Team { name, parent, quota, period })
       }
     }
@@ -129,6 +208,7 @@ fn Model.step(edit self, edit gate: Gate, step: Step) {
       } else {
         gate.remove_group(name.name)
         @teams[team].name = none
+        @teams[team].reserve = 0
       }
     }
     :set_quota(name, quota) => {
@@ -137,8 +217,31 @@ fn Model.step(edit self, edit gate: Gate, step: Step) {
         return
       }
 
-      gate.set_quota(name.name, u64(quota))
-      @teams[team].quota = quota
+      if 0 < quota < @total_reserves(team) {
+        expect gate.set_quota(name.name, u64(quota)) fails :quota_below_reserves(_)
+      } else {
+        gate.set_quota(name.name, u64(quota))
+        @teams[team].quota = quota
+      }
+    }
+    :set_reserve(name, size) => {
+      team = @find(name) else {
+        expect gate.set_reserve(name.name, u64(size)) fails :unknown_group(_)
+        return
+      }
+
+      parent = @teams[team].parent else {
+        expect gate.set_reserve(name.name, u64(size)) fails :no_parent(_)
+        return
+      }
+
+      raise = size - @teams[team].reserve
+      if raise > 0 and @total_reserves(parent) + raise > @teams[parent].quota {
+        expect gate.set_reserve(name.name, u64(size)) fails :reserves_past_quota(_)
+      } else {
+        gate.set_reserve(name.name, u64(size))
+        @teams[team].reserve = size
+      }
     }
     :admit(name, expected) => {
       team = @find(name) else {
@@ -150,8 +253,17 @@ fn Model.step(edit self, edit gate: Gate, step: Step) {
         :wait(wait) => expect Int(wait) == @wait(team)
         :admitted(ticket) => {
           expect @wait(team) == 0
-          for each in @chain(team) { @teams[each].charged += expected }
-          @running.push(Running { ticket, team, expected })
+          parts = @chain(team).map(each => {
+            @payers(each, team).first_where(part => @left_in(part) > 0)
+              else panic("no part can pay")
+          })
+
+          for part in parts {
+            @parts[part].charged += expected
+            @teams[@parts[part].team].admitted += expected
+          }
+
+          @running.push(Running { ticket, team, parts, expected })
         }
       }
     }
@@ -185,7 +297,7 @@ fn Model.step(edit self, edit gate: Gate, step: Step) {
   @cover()
 }
 
-test "the gate agrees with the model" (steps: List<Step>) {
+fn compare(steps: List<Step>) {
   var gate = Gate(), model = Model {}
   start: List<Step> = [
     :add(:a, none, 9, 6),
@@ -200,12 +312,42 @@ test "the gate agrees with the model" (steps: List<Step>) {
     for name in Name.all {
       if model.find(name) is some(team) {
         expect Int(gate.usable_micros(name.name))
-          == model.chain(team).map(each => model.left(each)).min()
+          == model.chain(team).map(each => model.left(each, team)).min()
+        expect Int(gate.reserve_micros(name.name)) == model.teams[team].reserve
       } else {
         expect gate.usable_micros(name.name) fails :unknown_group(_)
+        expect gate.reserve_micros(name.name) fails :unknown_group(_)
       }
     }
   }
+}
+
+test "the gate agrees with the model" (steps: List<Step>) { compare(steps) }
+
+// Favors the steps that take a reserve through debts, pauses and its end, which generated lists
+// are seldom long enough to do.
+fn busy_step(edit rng: random.Rng) -> Step {
+  name = Name.all[rng.below(5)]
+  time = rng.below(13)
+  match rng.below(20) {
+    0 | 1 => :add(name, Name.all[rng.below(2)], 12, rng.below(6) + 1)
+    2 => :remove(name)
+    3 => :set_quota(Name.all[rng.below(2)], 0)
+    4 | 5 => :set_quota(Name.all[rng.below(2)], 12)
+    6 => :set_quota(name, time)
+    7 => :set_reserve(name, 0)
+    8..=10 => :set_reserve(name, time / 2)
+    11..=14 => :admit(name, time)
+    15 | 16 => :report(u8(rng.below(256)), time)
+    17 => :abandon(u8(rng.below(256)))
+    else => :pass(time / 2)
+  }
+}
+
+test "the gate agrees with the model over long runs with reserves" {
+  set_time_limit(120s)
+  var rng = random.new(each(0..200))
+  compare(List.filled_by(400, _ => busy_step(edit rng)))
 }
 
 // This doesn't depend on how the model reads the rules. It only adds up the time that was taken.
