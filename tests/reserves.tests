@@ -1,8 +1,9 @@
 // Tests reserves through the gate's own methods, on the simulated clock.
 
+import sim
 import tasks
 import ../budget { Micros, Share }
-import ../ledger { Ticket }
+import ../ledger { Decision, Refusal, Ticket }
 import ../workgate { Gate }
 
 fn per_half_second(quota: Micros) -> Share { Share { quota_micros: quota, period_micros: 500_000 } }
@@ -279,4 +280,57 @@ test "debts of the largest size pass to the common part without overflow" {
   expect usable_of_big(gate) == [0, 0, 0]
   next_period()
   expect gate.usable_micros("big") == 1
+}
+
+// This stands in for the Rust crate, which keeps one Gate for all of its workers.
+port SharedGate {
+  try_admit(name: Str, expected: Micros) -> Decision fails Refusal
+  report(ticket: Ticket, actual: Micros) fails Refusal
+}
+
+shared type Host { gate: Gate }
+
+Host is SharedGate {
+  fn try_admit(edit self, name: Str, expected: Micros) -> Decision fails Refusal {
+    @gate.try_admit(name, expected)
+  }
+
+  fn report(edit self, ticket: Ticket, actual: Micros) fails Refusal {
+    @gate.report(ticket, actual)
+  }
+}
+
+test "a team with one worker keeps its reserve beside 32 workers that overrun"
+    with SharedGate = Host { gate: company() } {
+  simulate(only: [], () => {
+    sim.set_max_delay(0s)
+    start = Clock.monotonic()
+    next_period()
+
+    // Each worker returns the period of each unit that it was admitted.
+    periods = tasks.map_index(33, worker => {
+      is_small = worker == 0
+      if is_small { _ = tasks.sleep(100ms) }
+      name = if is_small { "small" } else { "big" }
+      expected: Micros = if is_small { 2000 } else { 1000 }
+      actual: Micros = if is_small { 2000 } else { 10_000 }
+      var admitted = List<Int>()
+      while Clock.monotonic() - start < 2500ms {
+        match SharedGate.try_admit(name, expected) {
+          :wait(micros) => _ = tasks.sleep(Int(micros) * 1us)
+          :admitted(ticket) => {
+            admitted.push((Clock.monotonic() - start) / 500ms)
+            _ = tasks.sleep(Int(actual) * 1us)
+            SharedGate.report(ticket, actual)
+          }
+        }
+      }
+
+      admitted
+    })
+
+    expect [1, 2, 3, 4].map(number => periods[0].count(period => period == number))
+      == [10, 10, 10, 10]
+    expect periods[1..].sum(admitted => admitted.size) == 30
+  })
 }
