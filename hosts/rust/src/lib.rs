@@ -46,9 +46,21 @@ impl Gate {
         self.lock().remove_group(name)
     }
 
-    /// Changes a group's quota, starting with the period that's under way.
+    /// Changes a group's quota, starting with the period that's under way. A quota below the
+    /// total of its children's reserves is refused, except for 0, which pauses it.
     pub fn set_quota(&self, name: &str, quota_micros: u64) -> Result<(), Error> {
         self.lock().set_quota(name, quota_micros)
+    }
+
+    /// Sets how much of each of its parent's periods is kept for a group, starting with the next
+    /// one. 0 means none. A raise is refused if the parent's reserves would pass its quota.
+    pub fn set_reserve(&self, name: &str, reserve_micros: u64) -> Result<(), Error> {
+        self.lock().set_reserve(name, reserve_micros)
+    }
+
+    /// Returns a group's reserve as it was last set, whether or not that applies yet.
+    pub fn reserve_micros(&self, name: &str) -> Result<u64, Error> {
+        self.lock().reserve_micros(name)
     }
 
     /// Returns the smallest remaining quota among a group and its ancestors.

@@ -202,6 +202,31 @@ fn bad_requests_are_refused_and_the_gate_carries_on() {
 }
 
 #[test]
+fn a_reserve_is_exactly_what_was_given_and_each_refusal_has_its_reason() {
+    let gate = nested(share(u64::MAX, HOUR), share(50, HOUR));
+    assert_eq!(gate.reserve_micros("team").unwrap(), 0);
+    for reserve_micros in [1, u64::MAX, 0, 100] {
+        gate.set_reserve("team", reserve_micros).unwrap();
+        assert_eq!(gate.reserve_micros("team").unwrap(), reserve_micros);
+    }
+
+    gate.set_quota("company", 100).unwrap();
+    let refusal = |result| match result {
+        Err(Error::Failed(refusal)) => refusal,
+        other => panic!("{other:?} isn't a refusal"),
+    };
+    assert_eq!(refusal(gate.set_reserve("nobody", 1)), Refusal::UnknownGroup("nobody".into()));
+    assert_eq!(refusal(gate.set_reserve("company", 1)), Refusal::NoParent("company".into()));
+    assert_eq!(refusal(gate.set_reserve("team", 101)), Refusal::ReservesPastQuota("team".into()));
+    assert_eq!(
+        refusal(gate.set_quota("company", 99)),
+        Refusal::QuotaBelowReserves("company".into())
+    );
+    assert_eq!(gate.reserve_micros("team").unwrap(), 100);
+    assert_eq!(gate.usable_micros("company").unwrap(), 100);
+}
+
+#[test]
 fn the_largest_numbers_are_accepted() {
     let gate = nested(share(u64::MAX, 1 << 60), share(u64::MAX, 1 << 60));
     block_on(gate.admit("team", 0)).unwrap().report(u64::MAX).unwrap();

@@ -271,3 +271,33 @@ fn a_group_with_periods_under_a_millisecond_gets_its_share() {
     };
     assert!((0..500).any(|_| time_for_ten_sleeps() < period * 15));
 }
+
+#[test]
+fn threads_that_race_leave_a_siblings_reserve_whole() {
+    let admit_all = |gate: &Gate, group: &str, expected_micros: u64| {
+        let is_admitted = |_: &u32| {
+            let mut context = Context::from_waker(Waker::noop());
+            pin!(gate.admit(group, expected_micros)).poll(&mut context).is_ready()
+        };
+        (0..100).filter(is_admitted).count()
+    };
+    let admitted = on_time(|| {
+        let timed = TimedGate::new();
+        timed.add_group("company", None, 50_000, HALF_SECOND);
+        timed.add_group("big", Some("company"), 1_000_000, HALF_SECOND);
+        timed.add_group("small", Some("company"), 1_000_000, HALF_SECOND);
+        timed.gate.set_reserve("small", 20_000).unwrap();
+        if timed.earliest.elapsed() >= HALF_SECOND {
+            return None;
+        }
+
+        timed.sleep_until(HALF_SECOND);
+        let big: usize = thread::scope(|scope| {
+            let workers = [(); 32].map(|()| scope.spawn(|| admit_all(&timed.gate, "big", 1000)));
+            workers.into_iter().map(|worker| worker.join().unwrap()).sum()
+        });
+        let small = admit_all(&timed.gate, "small", 2000);
+        (timed.earliest.elapsed() < HALF_SECOND * 2).then_some([big, small])
+    });
+    assert_eq!(admitted, [30, 10]);
+}
