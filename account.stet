@@ -141,7 +141,10 @@ pub fn Account.remaining(self, child: Child?, now: Instant) -> Micros {
   claim result == @as_of(now).left(child)
 
   period_number = @period_number_at(now)
-  var in_parts = i128(@common_in(period_number).remaining())
+  in_common = @common_in(period_number).remaining()
+  if @reserved == 0 and @next_reserved == 0 { return in_common }
+
+  var in_parts = i128(in_common)
   if child is some(owner) {
     in_parts += @reserve_in(owner, period_number).budget.remaining()
   }
@@ -155,7 +158,7 @@ pub fn Account.charge(edit self, child: Child?, expected: Micros) -> Payer {
   proved require @left(child) > 0
   claim @is_charged(child, expected, result, old self)
 
-  if child is some(owner) {
+  if @reserved > 0 and child is some(owner) {
     var reserve = @reserve(owner)
     if reserve.budget.remaining() > 0 {
       reserve.budget.charge(expected)

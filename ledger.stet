@@ -54,12 +54,15 @@ fn child_below(chain: [Id<Group>], at: Int) -> Child? {
 // so that the ancestors can still be charged if the group is removed.
 type Unit {
   chain: List<Id<Group>>,
-  // The part that paid, for each group in the chain.
+  // The part that paid at each group in the chain. It stops at the last reserve, so a unit that
+  // uses none allocates nothing for it.
   payers: List<Payer>,
   expected: Micros,
   admitted_at: Instant,
 }
-  claim @chain.size > 0 and is_distinct(@chain) and @payers.size == @chain.size
+  claim @chain.size > 0 and is_distinct(@chain)
+
+fn payer_at(payers: [Payer], at: Int) -> Payer { payers.get(at) else :common }
 
 spec fn is_distinct(ids: [Id<Group>]) -> Bool {
   every j in 0..ids.size {
@@ -340,7 +343,7 @@ pub fn Ledger.try_admit(edit self, name: Str, expected: Micros, now: Instant) ->
   claim if succeeds and result is :admitted(ticket) and @unit(ticket) is some(unit) {
     every at in 0..groups.size {
       not before.is_spent(groups, at, now)
-        and @is_charged(groups, at, expected, unit.payers[at], before, now)
+        and @is_charged(groups, at, expected, payer_at(unit.payers, at), before, now)
     }
   }
 
@@ -367,14 +370,18 @@ pub fn Ledger.try_admit(edit self, name: Str, expected: Micros, now: Instant) ->
         and (chain[..at].has(other) or @keeps(other, before))
     }
 
-    invariant payers.size == at
+    invariant payers.size <= at
     invariant every done in 0..at {
-      @is_charged(chain, done, expected, payers[done], before, now)
+      @is_charged(chain, done, expected, payer_at(payers, done), before, now)
     }
 
     edit group = @groups.at(id)
     group.account.catch_up(now)
-    payers.push(group.account.charge(child_below(chain, at), expected))
+    payer = group.account.charge(child_below(chain, at), expected)
+    if payer is :reserve(_) {
+      payers.grow_to(at, :common)
+      payers.push(payer)
+    }
   }
 
   :admitted(Ticket(@running.add(Unit { chain, payers, expected, admitted_at: now }).number()))
@@ -423,7 +430,12 @@ pub fn Ledger.report(edit self, ticket: Ticket, actual: Micros, now: Instant) fa
 
     edit group = @groups.get(id) else continue
     group.account.catch_up(now)
-    group.account.report(child_below(unit.chain, at), unit.payers[at], unit.expected, taken)
+    group.account.report(
+      child_below(unit.chain, at),
+      payer_at(unit.payers, at),
+      unit.expected,
+      taken,
+    )
   }
 }
 
@@ -473,5 +485,11 @@ spec fn Ledger.is_settled(
   taken = if before.groups.has(unit.chain[0]) { actual } else { max(actual, unit.expected) }
   account = @groups.at(unit.chain[at]).account
   was = before.account(unit.chain[at], now)
-  account.is_settled(child_below(unit.chain, at), unit.payers[at], unit.expected, taken, was)
+  account.is_settled(
+    child_below(unit.chain, at),
+    payer_at(unit.payers, at),
+    unit.expected,
+    taken,
+    was,
+  )
 }
