@@ -19,9 +19,27 @@ pub type Reserve {
   pub readonly since: Instant = 0,
   pub readonly budget: Budget = Budget(0),
 }
+  claim @budget.quota <= @size and @since <= @budget.period_number
+  claim @size > 0 or (@budget.charged() == 0 and @budget.overrun == 0)
 
 // Returns the reserve as it stands in one of its parent's periods.
 fn Reserve.in_period(self, period_number: Instant, is_paused: Bool) -> Reserve {
+  claim if period_number <= @budget.period_number { identical(result, self) }
+  claim if period_number > @budget.period_number {
+    result.size == @next_size
+      and result.next_size == @next_size
+      and result.budget.period_number == period_number
+      and if @next_size == 0 {
+        result.since > @since and result.budget.charged() == 0
+      } else {
+        result.since == @since
+          and identical(
+            result.budget,
+            @budget.in_period(period_number, if is_paused { 0 } else { @next_size }),
+          )
+      }
+  }
+
   if period_number <= @budget.period_number { return self }
 
   // It has ended, and the common part has taken over what it owed.
@@ -35,9 +53,16 @@ fn Reserve.in_period(self, period_number: Instant, is_paused: Bool) -> Reserve {
 
 // Returns what the reserve will pass to the common part when this period ends.
 fn Reserve.passed_on(self, period_number: Instant) -> Total {
+  claim result == @owes_at_end(period_number)
+
   if @next_size == 0 and @budget.period_number == period_number { @budget.owed() } else { 0 }
 }
 
+spec fn Reserve.owes_at_end(self, period_number: Instant) -> Int {
+  if @next_size == 0 and @budget.period_number == period_number { @budget.carried() } else { 0 }
+}
+
+// Its `where` makes a sum overflow as it's stored, if ever, and not when a later period is read.
 pub type Account {
   pub readonly quota: Micros,
   pub readonly period: Period,
@@ -55,19 +80,29 @@ pub type Account {
   pub readonly removed_owe: Total = 0,
   // A removed child's reserve isn't kept, but it pays some of its debt if a pause ends.
   pub readonly removed_owe_if_resumed: Total = 0,
-}
-  claim @ending_owe == @reserves.values().sum(reserve => reserve.passed_on(@common.period_number))
+} where common.debt + common.overrun <= i128.max_value() - ending_owe - removed_owe
+  claim @ending_owe == @reserves.values().sum(reserve => reserve.owes_at_end(@common.period_number))
   claim @next_reserved == @reserves.values().sum(reserve => reserve.next_size)
   claim @quota == 0 or @next_reserved <= @quota
   claim @common.quota == max(@quota - @reserved, 0)
-  claim every _, reserve in @reserves {
-    reserve.budget.period_number <= @common.period_number
-      and reserve.budget.quota == (if @quota == 0 { 0 } else { reserve.size })
-  }
+  claim every _, reserve in @reserves { reserve.fits(@common.period_number, @quota, @reserved) }
+  claim @quota == 0 or @removed_owe == @removed_owe_if_resumed
+  // With no reserves, the common part is the whole account.
+  claim @reserved > 0 or @admitted == @common.admitted.micros
+
+// True if a reserve isn't ahead of its parent's period, is paused just when its parent is, and is
+// no larger in that period than the total of the reserves.
+spec fn Reserve.fits(self, period_number: Instant, quota: Micros, reserved: Micros) -> Bool {
+  @budget.period_number <= period_number
+    and @budget.quota == (if quota == 0 { 0 } else { @size })
+    and (if @budget.period_number == period_number { @size } else { @next_size }) <= reserved
+}
 
 pub fn Account.new(share: Share) -> Account {
   claim result.quota == share.quota_micros and result.period == share.period_micros
   claim identical(result.common, Budget(share.quota_micros))
+  claim result.admitted == 0 and result.reserved == 0 and result.next_reserved == 0
+  claim result.ending_owe == 0 and result.removed_owe == 0
 
   Account {
     quota: share.quota_micros,
@@ -104,9 +139,49 @@ pub fn Account.reserve(self, child: Child) -> Reserve { @reserve_in(child, @comm
 
 // Stores a reserve that's up to date, and keeps the totals in step.
 fn Account.put(edit self, child: Child, reserve: Reserve) {
+  proved require reserve.budget.period_number == @common.period_number
+  proved require reserve.fits(@common.period_number, @quota, @reserved)
+  proved require @quota == 0 or @next_reserved - @next_size(child) + reserve.next_size <= @quota
+  claim identical(@reserve(child), reserve) and @keeps_all_but(child, old self)
+  claim identical(@common, old @common) and @admitted == old @admitted
+  claim @next_reserved == old @next_reserved - (old self).next_size(child) + reserve.next_size
+
   was = @reserves.put(child, reserve) else Reserve {}
   @next_reserved = @next_reserved - was.next_size + reserve.next_size
   @ending_owe += reserve.passed_on(@common.period_number) - was.passed_on(@common.period_number)
+}
+
+// True if the quota, and every reserve but that of `child`, are as they were in this same period.
+spec fn Account.keeps_all_but(self, child: Child?, was: Account) -> Bool {
+  @quota == was.quota
+    and @period == was.period
+    and @reserved == was.reserved
+    and @removed_owe == was.removed_owe
+    and @removed_owe_if_resumed == was.removed_owe_if_resumed
+    and @keeps_other_reserves(child, was)
+}
+
+spec fn Account.keeps_other_reserves(self, child: Child?, was: Account) -> Bool {
+  every other: Child {
+    other == child or identical(@reserve(other), was.reserve(other))
+  }
+}
+
+// True if only the common part's budget and the period's admissions can have changed.
+spec fn Account.only_touches_common(self, was: Account) -> Bool {
+  @keeps_all_but(none, was) and @next_reserved == was.next_reserved
+}
+
+// True if only this reserve's budget and the period's admissions can have changed.
+spec fn Account.only_touches_reserve(self, child: Child, was: Account) -> Bool {
+  @keeps_all_but(child, was)
+    and @next_reserved == was.next_reserved
+    and identical(@common, was.common)
+    and @reserve(child).is_same_share(was.reserve(child))
+}
+
+spec fn Reserve.is_same_share(self, was: Reserve) -> Bool {
+  @size == was.size and @next_size == was.next_size and @since == was.since
 }
 
 // Settles any periods that have ended since the account was used.
@@ -124,7 +199,25 @@ pub fn Account.catch_up(edit self, now: Instant) {
 
 // Returns the account as it stands at `now`. It makes a copy, so it's only for claims.
 pub fn Account.as_of(self, now: Instant) -> Account {
+  spec period_number = now / Int(@period)
+
   claim result.quota == @quota and result.period == @period
+  claim result.next_reserved == @next_reserved
+  claim if period_number <= @common.period_number { identical(result, self) }
+  claim if period_number > @common.period_number {
+    result.admitted == 0
+      and result.reserved == @next_reserved
+      and result.ending_owe == 0
+      and result.removed_owe == 0
+      and identical(
+        result.common,
+        @common.in_period(period_number, result.common.quota, @ending_owe + @removed_owe),
+      )
+  }
+
+  claim every child: Child {
+    identical(result.reserve(child), @reserve(child).in_period(period_number, @quota == 0))
+  }
 
   var account = copy self
   account.catch_up(now)
@@ -139,6 +232,7 @@ pub spec fn Account.left(self, child: Child?) -> Int {
 
 pub fn Account.remaining(self, child: Child?, now: Instant) -> Micros {
   claim result == @as_of(now).left(child)
+  claim if @as_of(now).reserved == 0 { result == max(@quota - @as_of(now).common.charged(), 0) }
 
   period_number = @period_number_at(now)
   in_common = @common_in(period_number).remaining()
@@ -157,6 +251,9 @@ pub fn Account.remaining(self, child: Child?, now: Instant) -> Micros {
 pub fn Account.charge(edit self, child: Child?, expected: Micros) -> Payer {
   proved require @left(child) > 0
   claim @is_charged(child, expected, result, old self)
+
+  // Without this unit, the period's admissions are still below the quota.
+  claim @admitted - expected < @quota
 
   if @reserved > 0 and child is some(owner) {
     var reserve = @reserve(owner)
@@ -185,13 +282,16 @@ pub spec fn Account.is_charged(
     and if child is some(owner) and was.reserve(owner).budget.remaining() > 0 {
       payer == :reserve(was.reserve(owner).since)
         and @reserve(owner).budget.is_charged(expected, was.reserve(owner).budget)
+        and @only_touches_reserve(owner, was)
     } else {
-      payer == :common and @common.is_charged(expected, was.common)
+      payer == :common and @common.is_charged(expected, was.common) and @only_touches_common(was)
     }
 }
 
 // True if `payer` is the reserve that the child has now.
 fn Account.is_paying(self, child: Child, payer: Payer) -> Bool {
+  claim result == (payer == :reserve(@reserve(child).since) and @reserve(child).size > 0)
+
   payer is :reserve(since) and @reserve(child).size > 0 and @reserve(child).since == since
 }
 
@@ -221,8 +321,9 @@ pub spec fn Account.is_settled(
   @admitted == was.admitted
     and if child is some(owner) and was.is_paying(owner, payer) {
       @reserve(owner).budget.is_settled(expected, actual, was.reserve(owner).budget)
+        and @only_touches_reserve(owner, was)
     } else {
-      @common.is_settled(expected, actual, was.common)
+      @common.is_settled(expected, actual, was.common) and @only_touches_common(was)
     }
 }
 
@@ -235,12 +336,7 @@ pub fn Account.set_quota(edit self, quota: Micros) {
 
   was_paused = @quota == 0
   if was_paused != (quota == 0) {
-    for _, edit reserve in @reserves {
-      reserve = reserve.in_period(@common.period_number, was_paused)
-      reserve.budget.set_quota(if was_paused { reserve.size } else { 0 })
-    }
-
-    @ending_owe = @reserves.values().sum(reserve => reserve.passed_on(@common.period_number))
+    @ending_owe = pause_or_resume(edit @reserves, @common.period_number, was_paused)
     if was_paused { @removed_owe = @removed_owe_if_resumed }
   }
 
@@ -248,9 +344,74 @@ pub fn Account.set_quota(edit self, quota: Micros) {
   @common.set_quota(common_quota(quota, @reserved))
 }
 
+// Pauses every reserve, or resumes them all if they were paused. Returns what the ending ones owe.
+fn pause_or_resume(
+  edit reserves: Map<Child, Reserve>,
+  period_number: Instant,
+  was_paused: Bool,
+) -> Total {
+  claim every child: Child {
+    reserves.has(child) == (old reserves).has(child)
+      and if reserves.has(child) {
+        reserves[child].is_switched(
+          (old reserves)[child].in_period(period_number, was_paused),
+          was_paused,
+        )
+      }
+  }
+
+  claim reserves.values().sum(reserve => reserve.next_size)
+    == (old reserves).values().sum(reserve => reserve.next_size)
+  claim result == reserves.values().sum(reserve => reserve.owes_at_end(period_number))
+
+  var ending_owe: Total = 0
+  for at in 0..reserves.size {
+    invariant reserves.keys() == (old reserves).keys()
+    invariant every i in 0..at {
+      reserves.value_at(i)
+        .is_switched((old reserves).value_at(i).in_period(period_number, was_paused), was_paused)
+    }
+
+    invariant every i in at..reserves.size {
+      identical(reserves.value_at(i), (old reserves).value_at(i))
+    }
+
+    invariant reserves.values().sum(reserve => reserve.next_size)
+      == (old reserves).values().sum(reserve => reserve.next_size)
+    invariant ending_owe
+      == reserves.values()[..at].sum(reserve => reserve.owes_at_end(period_number))
+
+    var reserve = reserves.value_at(at).in_period(period_number, was_paused)
+    reserve.budget.set_quota(if was_paused { reserve.size } else { 0 })
+    ending_owe += reserve.passed_on(period_number)
+    reserves.value_at(at) = reserve
+  }
+
+  ending_owe
+}
+
+spec fn Reserve.is_switched(self, was: Reserve, was_paused: Bool) -> Bool {
+  @is_same_share(was) and @budget.has_new_quota(if was_paused { @size } else { 0 }, was.budget)
+}
+
 // True if the account has this quota, and has only paid as much debt as that has room for.
 pub spec fn Account.has_new_quota(self, quota: Micros, was: Account) -> Bool {
-  @quota == quota and @period == was.period and @common.has_new_quota(@common.quota, was.common)
+  @quota == quota
+    and @period == was.period
+    and @admitted == was.admitted
+    and @reserved == was.reserved
+    and @next_reserved == was.next_reserved
+    and @removed_owe == (if quota == 0 { was.removed_owe } else { was.removed_owe_if_resumed })
+    and @removed_owe_if_resumed == was.removed_owe_if_resumed
+    and @common.has_new_quota(@common.quota, was.common)
+    and every child: Child {
+      reserve = @reserve(child)
+      reserve.is_same_share(was.reserve(child))
+        and reserve.budget.has_new_quota(
+          if quota == 0 { 0 } else { reserve.size },
+          was.reserve(child).budget,
+        )
+    }
 }
 
 // Returns the size that a child's reserve was last set to.
@@ -264,21 +425,59 @@ pub fn Account.allows_reserve(self, child: Child, size: Micros) -> Bool {
 // Changes a child's reserve, from the next period.
 pub fn Account.set_reserve(edit self, child: Child, size: Micros) {
   proved require @allows_reserve(child, size)
+  claim @has_new_reserve(child, size, old self)
 
   @put(child, Reserve { ..@reserve(child), next_size: size })
 }
 
+// True if the child's reserve was last set to `size`, and every part's budget is as it `was`.
+pub spec fn Account.has_new_reserve(self, child: Child, size: Micros, was: Account) -> Bool {
+  identical(@reserve(child), Reserve { ..was.reserve(child), next_size: size })
+    and identical(@common, was.common)
+    and @admitted == was.admitted
+    and @keeps_all_but(child, was)
+}
+
+pub fn Account.has_had_reserve(self, child: Child) -> Bool { @reserves.has(child) }
+
 // Closes the reserve of a child that has been removed. Its time stays out of the common part until
 // the period ends.
 pub fn Account.remove_child(edit self, child: Child, now: Instant) {
-  if not @reserves.has(child) { return }
+  claim @has_closed(child, old self, now)
+
+  if not @has_had_reserve(child) { return }
 
   @catch_up(now)
   var reserve = @reserve(child)
-  @put(child, Reserve {})
   @reserves.swap_remove(child)
+  @next_reserved -= reserve.next_size
+  @ending_owe -= reserve.passed_on(@common.period_number)
 
   @removed_owe += reserve.budget.owed()
   reserve.budget.set_quota(reserve.size)
   @removed_owe_if_resumed += reserve.budget.owed()
+}
+
+// True if the child has no reserve, what it owed is kept for the common part, and every other part
+// is as it was `before`.
+pub spec fn Account.has_closed(self, child: Child, before: Account, now: Instant) -> Bool {
+  if not before.has_had_reserve(child) { return identical(self, before) }
+
+  was = before.as_of(now)
+  closed = was.reserve(child)
+  resumed_debt = min(closed.budget.debt, max(closed.budget.charged() - closed.size, 0))
+  not @has_had_reserve(child)
+    and @removed_owe == was.removed_owe + closed.budget.carried()
+    and @removed_owe_if_resumed
+      == was.removed_owe_if_resumed
+        + max(resumed_debt - closed.budget.unused, 0)
+        + closed.budget.overrun
+    and @ending_owe == was.ending_owe - closed.owes_at_end(was.common.period_number)
+    and @next_reserved == was.next_reserved - closed.next_size
+    and @quota == was.quota
+    and @period == was.period
+    and @reserved == was.reserved
+    and @admitted == was.admitted
+    and identical(@common, was.common)
+    and @keeps_other_reserves(child, was)
 }

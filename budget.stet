@@ -32,7 +32,7 @@ pub type Budget {
   pub readonly unused: Total = 0,
   // The expected costs of all the units that this period has admitted.
   pub readonly admitted: ProofOnly<Sum> = proof_only(Sum { micros: 0 }),
-}
+} where debt <= i128.max_value() - overrun  // So working out what it owes can't overflow.
   // Nothing that was admitted in this period is forgotten before it ends.
   claim 0 <= @admitted.micros <= @used + @debt
   // A group that's in debt has nothing left to spend.
@@ -116,7 +116,10 @@ pub spec fn Budget.is_charged(self, expected: Micros, was: Budget) -> Bool {
   @charged() == was.charged() + expected
     and @debt == @excess()
     and @admitted.micros == was.admitted.micros + expected
-    and identical(self, Budget { ..was, used: @used, debt: @debt, admitted: @admitted })
+    and @quota == was.quota
+    and @period_number == was.period_number
+    and @overrun == was.overrun
+    and @unused == was.unused
 }
 
 // Records how long a unit really took, for the next period to settle.

@@ -41,11 +41,13 @@ pub fn a_wait_is_never_too_long(
   false
 }
 
-// Removing a group changes no other group's chain of ancestors, or its usable time at any moment.
+// Removing a group changes no other group's chain of ancestors, or its usable time in the period
+// under way. If it never had a reserve, that holds at any moment.
 pub fn a_removal_changes_no_other_group(
   before: Ledger,
   removed: Str,
   other: Str,
+  removed_at: Instant,
   now: Instant,
 ) -> Bool {
   claim succeeds and result
@@ -53,7 +55,15 @@ pub fn a_removal_changes_no_other_group(
   if other == removed { return true }
   group = before.groups.find(other) else return true
   var after = copy before
-  after.remove_group(removed, now) catch _ { return true }
+  after.remove_group(removed, removed_at) catch _ { return true }
+
+  gone = before.find(removed)
+  var may_change = false
+  if before.parents.owner_of(gone) is some(parent) {
+    account = before.groups.at(parent).account
+    may_change = account.has_had_reserve(as_child(gone))
+      and now / Int(account.period) != removed_at / Int(account.period)
+  }
 
   chain = before.chain(group)
   chain_after = after.chain(group)
@@ -61,25 +71,26 @@ pub fn a_removal_changes_no_other_group(
     invariant at <= chain_after.size and chain_after.get(at) == chain.get(at)
     invariant every i in 0..at { chain_after[i] == chain[i] }
     invariant every done in 0..at {
-      after.remaining(chain, done, now) == before.remaining(chain, done, now)
+      may_change or after.remaining(chain, done, now) == before.remaining(chain, done, now)
     }
 
     if chain_after[at] != id
-        or after.remaining(chain, at, now) != before.remaining(chain, at, now) {
+        or (not may_change
+          and after.remaining(chain, at, now) != before.remaining(chain, at, now)) {
       return false
     }
   }
 
-  chain_after == chain and after.usable(other, now) == before.usable(other, now)
+  chain_after == chain and (may_change or after.usable(other, now) == before.usable(other, now))
 }
 
 // A unit that's never reported pays for all the time from its admission, and no less than its
-// estimate. It pays no more than that, however long it had waited. That holds for each `payer` in
+// estimate. It pays no more than that, however long it had waited. That holds at each position in
 // its group's chain.
 pub fn an_abandoned_unit_pays_for_its_time_and_not_its_wait(
   before: Ledger,
   name: Str,
-  payer: Str,
+  at: Int,
   expected: Micros,
   told_to_wait: Instant?,
   admitted: Instant,
@@ -88,8 +99,9 @@ pub fn an_abandoned_unit_pays_for_its_time_and_not_its_wait(
   claim succeeds and result
 
   group = before.groups.find(name) else return true
-  id = before.groups.find(payer) else return true
-  if not before.chain(group).has(id) { return true }
+  chain = before.chain(group)
+  id = chain.get(at) else return true
+  child = child_below(chain, at)
 
   var ledger = copy before
   if told_to_wait is some(time) and ledger.try_admit(name, expected, time) is not :wait(_) {
@@ -97,13 +109,106 @@ pub fn an_abandoned_unit_pays_for_its_time_and_not_its_wait(
   }
 
   :admitted(ticket) = ledger.try_admit(name, expected, admitted) else return true
-  was = before.account(id, admitted).common
-  running = ledger.groups.at(id).account.common
-  paid_at_once = (running.debt + running.used) - (was.debt + was.used)
+  paid_at_once =
+    charged(ledger.groups.at(id).account, child) - charged(before.account(id, admitted), child)
+  prove paid_at_once == expected
+  prove ledger.unit(ticket) is some(unit)
+    and unit.chain == chain
+    and child_below(unit.chain, at) == child
 
-  overrun_before = ledger.account(id, abandoned).common.overrun
+  overrun_before = overrun(ledger.account(id, abandoned), child)
+  spec running = ledger
   ledger.abandon(ticket, abandoned)
-  paid_later = ledger.groups.at(id).account.common.overrun - overrun_before
+  prove running.unit(ticket) is some(unit)
+    and ledger.is_settled(at, unit, unit.cost_if_abandoned(abandoned), running, abandoned)
+  spec account = ledger.groups.at(id).account
+  spec was = running.account(id, abandoned)
+  spec extra = max(abandoned - admitted - expected, 0)
+  prove running.unit(ticket) is some(unit)
+    and account.is_settled(
+      child,
+      payer_at(unit.payers, at),
+      expected,
+      unit.cost_if_abandoned(abandoned),
+      was,
+    )
+  prove if child is some(owner) {
+    account.common.overrun + account.reserve(owner).budget.overrun
+      == was.common.overrun + was.reserve(owner).budget.overrun + extra
+  } else {
+    account.common.overrun == was.common.overrun + extra
+  }
+
+  paid_later = overrun(ledger.groups.at(id).account, child) - overrun_before
 
   paid_at_once + paid_later == max(i128(expected), i128(abandoned - admitted))
+}
+
+// Unless its parent is paused, each period starts with a group's reserve whole, less what the
+// reserve itself owes. That's so whatever the common part and the other reserves owe.
+pub fn a_period_starts_with_each_reserve_whole(
+  ledger: Ledger,
+  name: Str,
+  now: Instant,
+) -> ProofOnly<Bool> {
+  claim succeeds and result
+
+  group = ledger.groups.find(name) else return proof_only(true)
+  parent = ledger.parents.owner_of(group) else return proof_only(true)
+  account = ledger.groups.at(parent).account
+  size = ledger.reserve(name)
+  usable = ledger.remaining([group, parent], 1, now)
+
+  // Nothing has used the parent yet in this period, and any periods in between were idle.
+  spec idle_periods = now / Int(account.period) - account.common.period_number - 1
+  spec owed = max(account.reserve(as_child(group)).budget.carried() - idle_periods * size, 0)
+  proof_only(account.quota == 0 or idle_periods < 0 or usable >= size - owed)
+}
+
+// Whether a reserve is kept, resized, set to 0 or closed by a removal, the next period starts
+// owing the same. The debt stays with the reserve unless that has ended, and no sibling's changes.
+pub fn a_changed_reserve_leaves_the_same_debt(
+  before: Account,
+  child: Child,
+  sibling: Child,
+  change: ReserveChange,
+  now: Instant,
+  later: Instant,
+) -> ProofOnly<Bool> {
+  claim succeeds and result
+
+  current = before.as_of(now)
+  if later / Int(current.period) != current.common.period_number + 1 { return proof_only(true) }
+
+  var after = copy current
+  match change {
+    :resize(size) => if after.allows_reserve(child, size) { after.set_reserve(child, size) }
+    :remove => after.remove_child(child, now)
+  }
+
+  next = after.as_of(later)
+  unchanged = current.as_of(later)
+  spec reserve = next.reserve(child)
+  spec is_same_total = next.common.charged() + reserve.budget.charged()
+    == unchanged.common.charged() + unchanged.reserve(child).budget.charged()
+  spec is_kept =
+    reserve.size == 0 or reserve.budget.charged() == current.reserve(child).budget.carried()
+  spec spares_sibling =
+    sibling == child or identical(next.reserve(sibling), unchanged.reserve(sibling))
+  proof_only(is_same_total and is_kept and spares_sibling)
+}
+
+pub type ReserveChange = resize(Micros) | remove
+
+// Returns the total charged to the parts that could pay for a unit that comes through `child`.
+fn charged(account: Account, child: Child?) -> i128 {
+  in_common = account.common.debt + account.common.used
+  budget = account.reserve(child else return in_common).budget
+  in_common + budget.debt + budget.used
+}
+
+// Returns the total of the overruns that those parts have been reported in this period.
+fn overrun(account: Account, child: Child?) -> i128 {
+  in_common = account.common.overrun
+  in_common + account.reserve(child else return in_common).budget.overrun
 }

@@ -47,6 +47,8 @@ fn as_child(group: Id<Group>) -> Child { Child(group.number()) }
 
 // Returns the child that a unit comes through to reach a group in its chain, or none for its own.
 fn child_below(chain: [Id<Group>], at: Int) -> Child? {
+  claim result == chain.get(at - 1).map(below => as_child(below))
+
   if at == 0 { none } else { as_child(chain[at - 1]) }
 }
 
@@ -105,6 +107,10 @@ pub fn Ledger.new() -> Ledger {
 }
 
 spec fn Ledger.has(self, name: Str) -> Bool { @groups.find(name) is not none }
+
+spec fn Ledger.parent_of(self, name: Str) -> Id<Group>? {
+  @parents.owner_of(try @groups.find(name))
+}
 
 // True if a group has the same account and the same parent as it had `before`.
 spec fn Ledger.keeps(self, id: Id<Group>, before: Ledger) -> Bool {
@@ -180,18 +186,23 @@ pub fn Ledger.add_group(edit self, name: Str, parent: Str?, share: Share) fails 
 // Removes a group that has no children. Its ancestors keep all that it was charged.
 pub fn Ledger.remove_group(edit self, name: Str, now: Instant) fails Refusal {
   spec target = old @groups.find(name)
+  spec parent = (old self).parent_of(name)
 
   claim succeeds == (target is some(id) and (old @parents).members_of(id).is_empty())
   claim if fails { identical(self, old self) } else { not @has(name) }
   claim @keeps_other_names(name, old self)
+  claim if succeeds and target is some(id) and parent is some(above) {
+    @groups.at(above).account.has_closed(as_child(id), (old @groups).at(above).account, now)
+  }
+
   claim every id: Id<Group> {
-    if (old @groups).has(id) and id != target { @keeps(id, old self) }
+    if (old @groups).has(id) and id != target and id != parent { @keeps(id, old self) }
   }
 
   group = @find(name)
   if not @parents.members_of(group).is_empty() { fail :has_children(name) }
-  if @parents.remove_member(group) is some(parent) {
-    @groups.at(parent).account.remove_child(as_child(group), now)
+  if @parents.remove_member(group) is some(owner) {
+    @groups.at(owner).account.remove_child(as_child(group), now)
   }
 
   _ = @groups.remove(group)
@@ -221,19 +232,46 @@ pub fn Ledger.set_quota(edit self, name: Str, quota: Micros, now: Instant) fails
 
 // Sets how much of each of its parent's periods is kept for a group, starting with the next one.
 pub fn Ledger.set_reserve(edit self, name: Str, size: Micros, now: Instant) fails Refusal {
+  spec target = old @groups.find(name)
+  spec parent = (old self).parent_of(name)
+
+  claim succeeds
+    == (target is some(id) and parent is some(above) and (old self).has_room(above, id, size))
   claim if fails { identical(self, old self) }
+  claim if succeeds and target is some(id) and parent is some(above) {
+    @groups.at(above).account.has_new_reserve(as_child(id), size, (old self).account(above, now))
+  }
+
+  claim every id: Id<Group> {
+    if (old @groups).has(id) and id != parent { @keeps(id, old self) }
+  }
 
   group = @find(name)
-  edit parent = @groups.at(@parents.owner_of(group) else fail :no_parent(name))
-  if not parent.account.allows_reserve(as_child(group), size) { fail :reserves_past_quota(name) }
+  edit owner = @groups.at(@parents.owner_of(group) else fail :no_parent(name))
+  if not owner.account.allows_reserve(as_child(group), size) { fail :reserves_past_quota(name) }
 
-  parent.account.catch_up(now)
-  parent.account.set_reserve(as_child(group), size)
+  owner.account.catch_up(now)
+  owner.account.set_reserve(as_child(group), size)
+}
+
+// True unless `size` is a raise that would take the parent's reserves past its quota.
+spec fn Ledger.has_room(self, parent: Id<Group>, child: Id<Group>, size: Micros) -> Bool {
+  account = @groups.at(parent).account
+  raise = size - account.reserve(as_child(child)).next_size
+  raise <= 0 or account.next_reserved + raise <= account.quota
 }
 
 // Returns a group's reserve, as it was last set.
 pub fn Ledger.reserve(self, name: Str) -> Micros fails Refusal {
   claim succeeds == @has(name)
+  claim if succeeds and @groups.find(name) is some(id) {
+    result
+      == if @parent_of(name) is some(above) {
+        @groups.at(above).account.reserve(as_child(id)).next_size
+      } else {
+        0
+      }
+  }
 
   group = @find(name)
   parent = @parents.owner_of(group) else return 0
