@@ -1,6 +1,6 @@
 # workgate
 
-A gate that a Rust worker awaits before each unit of work. Groups are nested, and each has a quota of time in every period, such as 30 ms in each 100 ms. A worker is admitted at once if its group and all of that group's ancestors have quota left, and otherwise it sleeps until the limiting one's next period. Groups can be added and removed, and quotas changed, while workers run. NOTES.md has the exact rules.
+A gate that a Rust worker awaits before each unit of work. Groups are nested, and each has a quota of time in every period, such as 30 ms in each 100 ms. A worker is admitted at once if its group and all of that group's ancestors have quota left, and otherwise it sleeps until the limiting one's next period. Groups can be added and removed, and quotas changed, while workers run. A team can also reserve part of its parent's quota. NOTES.md has the exact rules.
 
 ## Using it
 Build the library, and try the example, in which two teams share a company's quota:
@@ -34,20 +34,48 @@ A `Gate` also has `set_quota`, `remove_group` and `usable_micros`. Dropping an `
 
 A permit that's reported costs what was reported. One that's dropped without a report, as when a job times out, panics or returns an error, costs the larger of its estimate and the time since it was admitted. So **a worker that finds nothing to do should report 0**, and not just drop its permit.
 
-- Admitting and reporting a unit that needn't wait took about 0.4 µs, three groups deep. It grows with the depth.
+- Admitting and reporting a unit that needn't wait took about 0.7 µs, three groups deep. It grows with the depth, and not with the number of siblings that have reserves. Pausing or resuming a group visits each of its children's reserves, which took 20 ms for a million.
 - On an idle machine a sleeper wakes about 0.2 ms after the period starts. Use periods well above that.
 - Only memory limits how many workers can sleep. One thread, which the first sleeper starts, wakes them all. Each sleeper asks again in every period, so a large backlog with a short period keeps your executor busy.
 
+## Protecting a small team
+A quota is only a ceiling, so a team with many workers can use up its company's time before a sibling asks. A reserve keeps part of each of the parent's periods for one child:
+
+```rust
+let per_100_ms = |quota_micros| Share { quota_micros, period_micros: 100_000 };
+gate.add_group("company", None, per_100_ms(50_000))?;
+gate.add_group("big", Some("company"), per_100_ms(50_000))?;
+gate.add_group("small", Some("company"), per_100_ms(50_000))?;
+
+gate.set_reserve("small", 20_000)?; // It applies from company's next period.
+assert_eq!(gate.reserve_micros("small")?, 20_000);
+```
+
+Company's quota now has two parts: 20 ms that only small can use, and a common 30 ms for big, for company's own workers, and for small once its reserve is spent. Each part pays its own debts, so big's overruns never come out of small's 20 ms. What small doesn't use is lost, and not lent to big, so reserve no more than it needs.
+
+A raise that would take the reserves past the parent's quota is refused, and so is a quota below their total, except for 0. To end a reserve, set it to 0 or remove its group. When the parent's next period starts, its time and its debt pass to the common part.
+
+**What can still cut a reserve short:**
+- **An oversized unit** of a sibling, or of the parent's own workers, in the period that admits it. If big is admitted a unit that expects 45 ms, company has only 5 ms left in that period, for anyone. Later periods aren't affected. To limit this, keep estimates small beside the reserve.
+- **The team's own debt,** from its overruns, its dropped permits, and its units that crossed the reserve.
+- **The team's own quota,** and that of any group between it and the worker.
+- **The ancestors above its parent.** A reserve only protects a team from its siblings, so give the parent a reserve too if it has busy siblings of its own.
+- **An admin** who pauses the parent, or lowers its quota partway through a period.
+
 ## What's proved
 These hold for any tree of groups, at any time:
-- Usable time is the smallest remaining quota among a group and its ancestors. A unit is admitted exactly when none of them is spent, and is then charged once to each of them, and to no other group.
-- Leaving out the newest unit, the expected costs that a group has admitted in a period are below its quota at the time. The part of a unit that goes past the quota becomes debt.
+- Usable time is the smallest remaining quota among a group and its ancestors. A remaining quota is what's left of the common part and of the reserve that the unit comes through, up to the whole quota less what the period has admitted. With no reserves, it's the quota less what the period has been charged.
+- A unit is admitted exactly when none of those is spent. It's then charged once to each of those groups, and to no other. The reserve pays for all of it if that has time left, and otherwise the common part does. No other part changes.
+- Leaving out the newest unit, the expected costs that a group has admitted in a period are below its quota at the time, however many reserves it has. What a unit costs past the end of the part that pays becomes that part's debt.
+- Unless the parent is paused, each of its periods starts with every reserve whole, less only what that reserve owes.
+- A new reserve reads back at once, and changes no part until the parent's next period. Reserves and quotas are refused exactly when NOTES.md says, and a refusal changes nothing.
+- Whether a reserve is kept, resized, set to 0 or closed by a removal, the next period starts owing the same in all. The debt stays with the reserve unless that has ended, and no sibling's reserve changes.
 - A worker that has to wait is told to sleep until the latest next period among the spent groups. Time alone gives its group nothing to use before then.
-- A report adds its overrun to the next period of each group in the unit's chain that still exists, leaves their current period alone, and uses up the unit's ticket. If the unit finished early, its unused time comes off their debt when the period ends, whichever unit made that debt.
+- A report adds its overrun to the next period of each group in the unit's chain that still exists, leaves their current period alone, and uses up the unit's ticket. It goes to just one part of each: the reserve that paid, if the child still has it, and otherwise the common part. If the unit finished early, its unused time comes off that part's debt when the period ends, whichever unit made that debt.
 - A unit that the gate is told to abandon is settled as if it had then reported the larger of its estimate and the time since its admission. Each group in its chain that still exists is charged exactly that, and nothing for a wait before the admission.
-- Each new period pays as much of what's owed as its quota covers, and carries the rest on. That comes to the same whether or not the group is used in between.
-- A new quota applies from the period under way, and those that have ended are settled at the old one. It creates no debt, and only pays off as much as it has room for.
-- Removing a group changes no other group's budget, usable time or chain of ancestors, and no link leads to a removed group. A removed group's unit credits no one with its unused time.
+- In each new period, a part pays as much of what it owes as its size covers, and carries the rest on. That comes to the same whether or not the group is used in between.
+- A new quota applies from the period under way, and those that have ended are settled at the old one. It creates no debt, and each part only pays off as much as it has room for. It changes no reserve's size, but 0 pauses every part.
+- Removing a group changes no other group's chain of ancestors, or its usable time in the parent's period under way. If it never had a reserve, it changes no usable time later either. No link leads to a removed group. A removed group's unit credits no one with its unused time.
 - No call changes an existing group's name, parent or period. A new ticket is never one that's in use, and no call touches another unit's ticket.
 - Each of the gate's methods calls the ledger with its own arguments. Where the time matters, it reads the clock in that call, and counts from when the gate was made.
 
@@ -55,11 +83,13 @@ The proofs stop at the Stet library. They say nothing of a call that panics, or 
 
 ## What's only tested
 - That the gate's methods do nothing more to its ledger, and that each refusal gives the right reason.
+- That a new group starts with no reserve, even if it takes a removed one's name.
+- That a team with one worker gets its whole reserve beside 32 workers that overrun, and that admission is no slower beside 100,000 reserves, within a factor of 5 that allows for a busy machine.
 - Long runs of calls on the gate, which are compared with a slow model, and that neither wrong estimates nor long units that fail get a team more than its share over time.
 - The Rust crate, on real threads and the real clock:
   - Its locking, and that a sleeper holds nobody up.
   - That a permit costs exactly what was reported, and that dropping one, even in a panic, has the gate abandon its unit. That's so whether or not the worker slept first.
-  - That a new quota reaches the gate exactly as it was given.
+  - That a new quota or reserve reaches the gate exactly as it was given.
   - At every step of waits of up to 150 sleeps: that the worker asks with its own group and estimate, sleeps for the gate's wait, and asks once after each sleep. It's charged once, for the permit that it gets, and not at all if it's refused or gives up.
   - That a sleeper doesn't wake early. From a first sleep and from a second, it also has to wake within 10 ms of the period's start in one of up to 20 tries, since a busy machine can make any one late.
   - That 100,000 sleepers stop nobody else and are all admitted, and that a sleeper holds no thread, file or memory mapping of its own.
@@ -73,10 +103,12 @@ The gate trusts what workers report, and can't stop a unit once it's admitted. A
 ## Files
 | File | What it has |
 |-|-|
-| budget.stet | One group's quota, debt and periods |
+| budget.stet | One part of a quota, and its debt |
+| account.stet | One group's quota, periods and reserves |
 | ledger.stet | The tree of groups, admissions and reports |
-| harms.stet | Proofs that take several calls of the ledger |
+| harms.stet | Proofs that take several calls |
 | workgate.stet | The exports and the clock |
 | hosts/rust/ | The crate that programs use, which does the locking and sleeping, with its example and tests |
 | tests/model.tests | The slow model |
+| tests/reserves.tests | Worked cases of reserves |
 | test/hosts.sh | Builds the library, and runs the Rust tests and the example |
