@@ -56,7 +56,7 @@ Company's quota now has two parts: 20 ms that only small can use, and a common 3
 A raise that would take the reserves past the parent's quota is refused, and so is a quota below their total, except for 0. To end a reserve, set it to 0 or remove its group. When the parent's next period starts, its time and its debt pass to the common part.
 
 **What can still cut a reserve short:**
-- **An oversized unit** of a sibling, or of the parent's own workers, in the period that admits it. If big is admitted a unit that expects 45 ms, company has only 5 ms left in that period, for anyone. Later periods aren't affected. To limit this, keep estimates small beside the reserve.
+- **An oversized unit** of a sibling, or of the parent's own workers, in the period that admits it. If big is admitted a unit that expects 45 ms, company has at most 5 ms left in that period, for anyone. Later periods aren't affected. To limit this, keep estimates small beside the reserve.
 - **The team's own debt,** from its overruns, its dropped permits, and its units that crossed the reserve.
 - **The team's own quota,** and that of any group between it and the worker.
 - **The ancestors above its parent.** A reserve only protects a team from its siblings, so give the parent a reserve too if it has busy siblings of its own.
@@ -75,7 +75,7 @@ These hold for any tree of groups, at any time:
 - A unit that the gate is told to abandon is settled as if it had then reported the larger of its estimate and the time since its admission. Each group in its chain that still exists is charged exactly that, and nothing for a wait before the admission.
 - In each new period, a part pays as much of what it owes as its size covers, and carries the rest on. That comes to the same whether or not the group is used in between.
 - A new quota applies from the period under way, and those that have ended are settled at the old one. It creates no debt, and each part only pays off as much as it has room for. It changes no reserve's size, but 0 pauses every part.
-- Removing a group changes no other group's chain of ancestors, or its usable time in the parent's period under way. If it never had a reserve, it changes no usable time later either. No link leads to a removed group. A removed group's unit credits no one with its unused time.
+- Removing a group changes no other group's chain of ancestors, or its usable time in the parent's period under way. If it has no reserve, it changes no usable time later either. No link leads to a removed group. A removed group's unit credits no one with its unused time.
 - No call changes an existing group's name, parent or period. A new ticket is never one that's in use, and no call touches another unit's ticket.
 - Each of the gate's methods calls the ledger with its own arguments. Where the time matters, it reads the clock in that call, and counts from when the gate was made.
 

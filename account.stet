@@ -1,5 +1,5 @@
 // One group's quota, split into parts: each child's reserve, and the common part that's left.
-// Only a pause or its end visits every reserve. Each of the others catches up when it's next used.
+// A reserve is brought up to date when it's next used, so only pausing and resuming visit them all.
 
 import ./budget { Budget, Instant, Micros, Period, Share, Total }
 

@@ -42,7 +42,7 @@ pub fn a_wait_is_never_too_long(
 }
 
 // Removing a group changes no other group's chain of ancestors, or its usable time in the period
-// under way. If it never had a reserve, that holds at any moment.
+// under way. If it has no reserve, that holds later too, and if it never had one, at any moment.
 pub fn a_removal_changes_no_other_group(
   before: Ledger,
   removed: Str,
@@ -61,7 +61,9 @@ pub fn a_removal_changes_no_other_group(
   var may_change = false
   if before.parents.owner_of(gone) is some(parent) {
     account = before.groups.at(parent).account
+    reserve = account.as_of(removed_at).reserve(as_child(gone))
     may_change = account.has_had_reserve(as_child(gone))
+      and (reserve.size > 0 or reserve.next_size > 0 or now < removed_at)
       and now / Int(account.period) != removed_at / Int(account.period)
   }
 
@@ -74,6 +76,14 @@ pub fn a_removal_changes_no_other_group(
       may_change or after.remaining(chain, done, now) == before.remaining(chain, done, now)
     }
 
+    proof closing_no_reserve_changes_nothing(
+      before.groups.at(id).account,
+      after.groups.at(id).account,
+      as_child(gone),
+      child_below(chain, at),
+      removed_at,
+      now,
+    )
     if chain_after[at] != id
         or (not may_change
           and after.remaining(chain, at, now) != before.remaining(chain, at, now)) {
@@ -82,6 +92,27 @@ pub fn a_removal_changes_no_other_group(
   }
 
   chain_after == chain and (may_change or after.usable(other, now) == before.usable(other, now))
+}
+
+proof fn closing_no_reserve_changes_nothing(
+  before: Account,
+  after: Account,
+  gone: Child,
+  child: Child?,
+  removed_at: Instant,
+  now: Instant,
+) {
+  spec was = before.as_of(removed_at)
+  spec had_none = was.reserve(gone).size == 0 and was.reserve(gone).next_size == 0
+
+  claim if after.has_closed(gone, before, removed_at)
+      and had_none
+      and removed_at <= now
+      and child != gone {
+    after.as_of(now).left(child) == before.as_of(now).left(child)
+  }
+
+  idle_and_busy_groups_owe_the_same(before, min(removed_at, now), now)
 }
 
 // A unit that's never reported pays for all the time from its admission, and no less than its
