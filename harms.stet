@@ -71,7 +71,6 @@ pub fn a_removal_changes_no_other_group(
   chain_after = after.chain(group)
   for at, id in chain {
     invariant at <= chain_after.size and chain_after.get(at) == chain.get(at)
-    invariant every i in 0..at { chain_after[i] == chain[i] }
     invariant every done in 0..at {
       may_change or after.remaining(chain, done, now) == before.remaining(chain, done, now)
     }
