@@ -1,11 +1,11 @@
 # Notes
 
 ## Open questions
-- Should a reserve pay off debt at its full size in a period whose quota is smaller? That happens if a reserve is lowered, and its paused parent is resumed in the same period with a quota below the old size. For now it does, since a new quota only changes the common part. It's the same as resuming with a larger quota and then lowering it.
-- Should reserves be allowed to take the whole quota while the common part is in debt? For now they are. That debt is kept, but nothing pays it until the common part has time again.
+- Should a late report, of a unit that an earlier period admitted, make room for more than the quota in the period under way? For now it doesn't. The ticket takes every difference off this period's admissions, but that estimate was never among them, so permits that were held over would let one period admit many times its quota. That breaks rule 2, which outranks the ticket.
+- Should a removed group's unit give time back to its ancestors? For now it doesn't. The ticket makes no exception for it, but SPEC.md and rule 5 say that a removed group's charges are returned to no one.
 
 ## Rules that must always hold
-1. A group's usable time is the smallest remaining quota among itself and its ancestors, and a worker is admitted at once exactly when that's above zero. A remaining quota is what's left of the parts that could pay for the unit, added together, but never more than the whole quota less the expected costs admitted against it in this period.
+1. A group's usable time is the smallest remaining quota among itself and its ancestors, and a worker is admitted at once exactly when that's above zero. A remaining quota is what's left of the parts that could pay for the unit, added together, but never more than the whole quota less the expected costs admitted against it in this period. A unit that this period admitted counts there, and in rule 2, as its estimate less what it has given back.
 2. Within a period, no group is admitted past its quota, except by the single unit that crossed it, however many reserves it has.
 3. However many times a worker has to sleep, it wakes each time at the start of the limiting ancestor's next period, never earlier.
 4. An overrun is charged once, against the next period of the group and of each ancestor.
@@ -16,6 +16,8 @@
 9. Unless the parent is paused, each of its periods starts with every reserve whole, less only what that reserve's own units owe.
 10. Changing or ending a reserve never forgives a debt, or charges one twice.
 11. Admission doesn't get slower as more siblings have reserves.
+12. A unit gets back no more than its estimate less what it reported, and gets that only once.
+13. Time goes back only to the part that paid, so finishing early never moves time between a reserve and the common part within a period.
 
 ## Other rules
 - A group has a name that's unique in its gate, and there can be several groups with no parent.
@@ -24,8 +26,11 @@
 - A group with children can't be removed.
 - Quota that a period leaves unused is lost.
 - The part of a crossing unit that's past the quota is carried on as debt.
-- Finishing early gives no refund in the period under way. The unused time only comes off the debt that the group has in the period of the report, and not off an overrun that's reported in that same period.
-- Each part of a group's quota has its own debt, overruns and unused time, and the rules here for a group's apply to each part. The unused time of any unit that a part paid for may pay off that part's debt.
+- A unit that reports less than its estimate gives the difference back at once, at its group and each ancestor. It comes off what the part that paid has been charged in the period under way, debt first, and never takes that below 0. A report of 0 gives back the whole estimate, and a dropped permit gives nothing back.
+- The difference also comes off the period's admissions, if this period admitted the unit. Each group in the chain goes by its own periods.
+- A late report leaves the period's admissions as they are, and no part ever has more left than its size less what it has admitted in the period. So a late report clears debt, and frees time that went to earlier periods' debts, but no more.
+- Time that's given back never comes off an overrun that's reported in the same period, and is lost if nobody uses it before the period ends. It goes to the next worker to ask, and wakes no sleeper.
+- Each part of a group's quota has its own debt and overruns, and the rules here for a group's apply to each part. The time that any unit gives back to a part may pay off that part's debt.
 - If several groups in a chain are spent, the limiting one is the one whose next period starts last.
 - An overrun's "next period" is the one after the report. If it's more than that period's quota, the rest is carried on until it's paid.
 - An overrun never counts against the period under way, even for a unit that was expected to cost 0.
@@ -43,8 +48,10 @@
 - A group with no parent can't be given a reserve, even of 0, and its reserve reads as 0.
 - A raise is refused if it would take the siblings' reserves, as last set, past the parent's quota. So under a paused parent, a reserve can be kept or lowered, but not raised. A removed group's reserve doesn't count here, or against a new quota.
 - A group's quota is split into parts: each child's reserve, and the common part, which is whatever is left, if anything. A new quota changes the common part. An unused reserve is lost, and never lent.
+- Reserves may take the whole quota while the common part is in debt. That debt is kept, and waits until the common part has time again.
+- A reserve pays off debt at its size for the period, even if it has been lowered since and its paused parent is resumed with a quota below that size.
 - At each ancestor, one part pays for the whole unit: the reserve of the child that the unit comes through, if it has time left, and otherwise the common part. A group's own workers use its common part.
 - A report or a dropped permit is settled with the part that paid.
-- A sibling's oversized unit can cut a reserve short in the period that admits it, but never in a later one. A group's own quota, and the ancestors above its parent, still limit it.
-- A reserve ends when the parent's next period starts, even a paused one, if it was last set to 0 or its group was removed. Its time and whatever it owes then pass to the common part. So do later reports of its units, even if the group has a new reserve by then.
+- A sibling's oversized unit can cut a reserve short in the period that admits it, but never in a later one. What that unit gives back in the same period restores the reserve. A group's own quota, and the ancestors above its parent, still limit it.
+- A reserve ends when the parent's next period starts, even a paused one, if it was last set to 0 or its group was removed. Its time and whatever it owes then pass to the common part. So do later reports of its units, even if the group has a new reserve by then: from then on, the common part counts as the part that paid.
 - Until it ends, a removed group's reserve is open to nobody, even a new group of that name. It still pays off its own debt if the parent is resumed.
