@@ -88,7 +88,7 @@ pub type Account {
   claim every _, reserve in @reserves { reserve.fits(@common.period_number, @quota, @reserved) }
   claim @quota == 0 or @removed_owe == @removed_owe_if_resumed
   // With no reserves, the common part is the whole account.
-  claim @reserved > 0 or @admitted == @common.admitted.micros
+  claim @reserved > 0 or @admitted == @common.admitted
 
 // True if a reserve isn't ahead of its parent's period, is paused just when its parent is, and is
 // no larger in that period than the total of the reserves.

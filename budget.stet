@@ -13,8 +13,6 @@ pub type Instant = Int where 0 <= it <= 1 << 53
 // A sum of Micros. It would take 2^63 of the largest to overflow it.
 pub type Total = i128 where it >= 0
 
-pub spec data Sum { micros: Int }
-
 // A group's share of time, such as 30,000 microseconds in every 100,000.
 pub data Share { quota_micros: Micros, period_micros: Period }
 
@@ -31,10 +29,10 @@ pub type Budget {
   pub readonly overrun: Total = 0,
   pub readonly unused: Total = 0,
   // The expected costs of all the units that this period has admitted.
-  pub readonly admitted: ProofOnly<Sum> = proof_only(Sum { micros: 0 }),
+  pub readonly admitted: Total = 0,
 } where debt <= i128.max_value() - overrun  // So working out what it owes can't overflow.
   // Nothing that was admitted in this period is forgotten before it ends.
-  claim 0 <= @admitted.micros <= @used + @debt
+  claim @admitted <= @used + @debt
   // A group that's in debt has nothing left to spend.
   claim @debt == 0 or @used >= @quota
 
@@ -85,7 +83,7 @@ pub fn Budget.in_period(
       and result.debt == result.excess()
       and result.overrun == 0
       and result.unused == 0
-      and result.admitted.micros == 0
+      and result.admitted == 0
   }
 
   if period_number <= @period_number { return self }
@@ -103,19 +101,19 @@ pub fn Budget.charge(edit self, expected: Micros) {
   claim @is_charged(expected, old self)
 
   // Without this unit, the period's admissions are still below the quota.
-  claim @admitted.micros - expected < @quota
+  claim @admitted - expected < @quota
 
   paid = min(expected, @remaining())
   @used += paid
   @debt = expected - paid
-  @admitted = proof_only(Sum { micros: @admitted.micros + expected })
+  @admitted += expected
 }
 
 // True if the budget has been charged `expected` more than it `was`, and nothing else.
 pub spec fn Budget.is_charged(self, expected: Micros, was: Budget) -> Bool {
   @charged() == was.charged() + expected
     and @debt == @excess()
-    and @admitted.micros == was.admitted.micros + expected
+    and @admitted == was.admitted + expected
     and @quota == was.quota
     and @period_number == was.period_number
     and @overrun == was.overrun
