@@ -68,7 +68,8 @@ pub type Account {
   pub readonly period: Period,
   // Its period is the one that the whole account describes, and only moves when that's next used.
   pub readonly common: Budget,
-  // The expected costs of all the units that this period has admitted, whichever part paid.
+  // The expected costs of the units that this period has admitted, whichever part paid, less what
+  // they've given back.
   pub readonly admitted: Total = 0,
   reserves: Map<Child, Reserve> = Map(),
   // The total of the reserves in this period, and as last set.
@@ -295,35 +296,48 @@ fn Account.is_paying(self, child: Child, payer: Payer) -> Bool {
   payer is :reserve(since) and @reserve(child).size > 0 and @reserve(child).since == since
 }
 
-// Records how long a unit really took, for the next period of the part that paid to settle. If
-// that was a reserve that has ended, or whose child has been removed, the common part settles it.
-pub fn Account.report(edit self, child: Child?, payer: Payer, expected: Micros, actual: Micros) {
-  claim @is_settled(child, payer, expected, actual, old self)
+// Settles what a unit really took with the part that paid. If that was a reserve that has ended, or
+// whose child has been removed, the common part settles it.
+pub fn Account.report(
+  edit self,
+  child: Child?,
+  payer: Payer,
+  expected: Micros,
+  actual: Micros,
+  admitted_at: Instant,
+) {
+  claim @is_settled(child, payer, expected, actual, admitted_at, old self)
 
+  is_late = admitted_at / Int(@period) != @common.period_number
   if child is some(owner) and @is_paying(owner, payer) {
     var reserve = @reserve(owner)
-    reserve.budget.report(expected, actual)
+    reserve.budget.report(expected, actual, is_late)
     @put(owner, reserve)
   } else {
-    @common.report(expected, actual)
+    @common.report(expected, actual, is_late)
   }
+
+  if actual < expected and not is_late { @admitted -= expected - actual }
 }
 
-// True if the current period is as it `was`, and the next one has the unit's overrun.
+// True if just one part has changed since it `was`, by settling the unit. The unused time comes off
+// the period's admissions too, but only if the unit was one of them.
 pub spec fn Account.is_settled(
   self,
   child: Child?,
   payer: Payer,
   expected: Micros,
   actual: Micros,
+  admitted_at: Instant,
   was: Account,
 ) -> Bool {
-  @admitted == was.admitted
+  is_late = admitted_at / Int(was.period) != was.common.period_number
+  @admitted == was.admitted - (if is_late { 0 } else { max(expected - actual, 0) })
     and if child is some(owner) and was.is_paying(owner, payer) {
-      @reserve(owner).budget.is_settled(expected, actual, was.reserve(owner).budget)
+      @reserve(owner).budget.is_settled(expected, actual, is_late, was.reserve(owner).budget)
         and @only_touches_reserve(owner, was)
     } else {
-      @common.is_settled(expected, actual, was.common) and @only_touches_common(was)
+      @common.is_settled(expected, actual, is_late, was.common) and @only_touches_common(was)
     }
 }
 

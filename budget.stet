@@ -24,14 +24,14 @@ pub type Budget {
   pub readonly used: Micros = 0,
   // What has been charged, but didn't fit in the quota.
   pub readonly debt: Total = 0,
-  // How much longer, and how much shorter, than expected the units reported in this period were.
-  // They're kept apart until the period ends, so that a report never reopens or closes it.
+  // How much longer than expected the units reported in this period were, and how much shorter the
+  // late ones were. They're kept apart until the period ends.
   pub readonly overrun: Total = 0,
   pub readonly unused: Total = 0,
-  // The expected costs of all the units that this period has admitted.
+  // The expected costs of the units that this period has admitted, less what they've given back.
   pub readonly admitted: Total = 0,
 } where debt <= i128.max_value() - overrun  // So working out what it owes can't overflow.
-  // Nothing that was admitted in this period is forgotten before it ends.
+  // Nothing that this period has admitted is forgotten, unless it's given back.
   claim @admitted <= @used + @debt
   // A group that's in debt has nothing left to spend.
   claim @debt == 0 or @used >= @quota
@@ -120,18 +120,45 @@ pub spec fn Budget.is_charged(self, expected: Micros, was: Budget) -> Bool {
     and @unused == was.unused
 }
 
-// Records how long a unit really took, for the next period to settle.
-pub fn Budget.report(edit self, expected: Micros, actual: Micros) {
-  claim @is_settled(expected, actual, old self)
+// Records how long a unit really took. The next period pays for an overrun, and unused time comes
+// back at once. A report is late if an earlier period admitted the unit.
+pub fn Budget.report(edit self, expected: Micros, actual: Micros, is_late: Bool) {
+  claim @is_settled(expected, actual, is_late, old self)
 
-  if actual > expected { @overrun += actual - expected } else { @unused += expected - actual }
+  if actual >= expected {
+    @overrun += actual - expected
+    return
+  }
+
+  unused = expected - actual
+  if is_late {
+    @unused += unused
+    return
+  }
+
+  cleared = u64(min(@debt, i128(unused)))
+  @debt -= cleared
+  @used -= unused - cleared
+  @admitted -= unused
 }
 
-// True if the current period is as it `was`, and the next one has the unit's overrun.
-pub spec fn Budget.is_settled(self, expected: Micros, actual: Micros, was: Budget) -> Bool {
-  @overrun == was.overrun + max(actual - expected, 0)
-    and @unused == was.unused + max(expected - actual, 0)
-    and identical(self, Budget { ..was, overrun: @overrun, unused: @unused })
+// True if the unit's unused time has come off what the budget `was` charged, debt first, and the
+// next period has its overrun.
+pub spec fn Budget.is_settled(
+  self,
+  expected: Micros,
+  actual: Micros,
+  is_late: Bool,
+  was: Budget,
+) -> Bool {
+  unused = if is_late { 0 } else { max(expected - actual, 0) }
+  @charged() == was.charged() - unused
+    and @debt == max(was.debt - unused, 0)
+    and @admitted == was.admitted - unused
+    and @overrun == was.overrun + max(actual - expected, 0)
+    and @unused == was.unused + max(expected - actual, 0) - unused
+    and @quota == was.quota
+    and @period_number == was.period_number
 }
 
 // Changes the quota, for this period too. Any room that this makes goes to the debt first.

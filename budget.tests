@@ -20,16 +20,16 @@ test "later periods pay for the unit that crossed the quota" {
 test "an overrun is charged against the next period, and not this one" {
   var budget = Budget(30)
   budget.charge(10)
-  budget.report(10, 45)
+  budget.report(10, 45, is_late: false)
   expect budget.remaining() == 20
   expect next_periods(budget) == [0, 25, 30, 30]
 }
 
-test "finishing early cancels debt, but doesn't reopen the period" {
+test "finishing early cancels debt, and reopens the period" {
   var budget = Budget(30)
   budget.charge(1000)
-  budget.report(1000, 1)
-  expect budget.remaining() == 0
+  budget.report(1000, 1, is_late: false)
+  expect budget.remaining() == 29
   expect next_periods(budget) == [30, 30, 30, 30]
 }
 
@@ -37,8 +37,8 @@ test "one unit's unused time doesn't hide another's overrun" {
   var budget = Budget(30)
   budget.charge(10)
   budget.charge(10)
-  budget.report(10, 0)
-  budget.report(10, 15)
+  budget.report(10, 0, is_late: false)
+  budget.report(10, 15, is_late: false)
   expect next_periods(budget) == [25, 30, 30, 30]
 }
 
@@ -75,8 +75,8 @@ test "the largest numbers don't overflow" {
   var budget = Budget(most)
   budget.charge(most - 1)
   budget.charge(most)
-  budget.report(0, most)
-  budget.report(0, most)
+  budget.report(0, most, is_late: false)
+  budget.report(0, most, is_late: false)
   expect [1, 2, 3, 1 << 53].map(number => budget.in_period(number, most).remaining())
     == [0, 0, 1, most]
 }

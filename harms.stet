@@ -160,6 +160,7 @@ pub fn an_abandoned_unit_pays_for_its_time_and_not_its_wait(
       payer_at(unit.payers, at),
       expected,
       unit.cost_if_abandoned(abandoned),
+      admitted,
       was,
     )
   prove if child is some(owner) {

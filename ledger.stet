@@ -441,7 +441,7 @@ spec fn Ledger.is_charged(
 
 fn Ledger.unit(self, ticket: Ticket) -> read Unit? { @running.get(Id.from_number(u64(ticket))) }
 
-// Ends a unit, and has the next period of each group in its chain settle what it really took.
+// Ends a unit. Each group in its chain gets back its unused time, or owes its overrun next period.
 pub fn Ledger.report(edit self, ticket: Ticket, actual: Micros, now: Instant) fails Refusal {
   spec before = old self
 
@@ -473,6 +473,7 @@ pub fn Ledger.report(edit self, ticket: Ticket, actual: Micros, now: Instant) fa
       payer_at(unit.payers, at),
       unit.expected,
       taken,
+      unit.admitted_at,
     )
   }
 }
@@ -511,7 +512,7 @@ spec fn Ledger.has_settled(self, unit: Unit, actual: Micros, before: Ledger, now
     }
 }
 
-// True if a group's current period is as it was `before`, and its next one has the unit's overrun.
+// True if a group has settled what the unit took, and is otherwise as it was `before`.
 spec fn Ledger.is_settled(
   self,
   at: Int,
@@ -528,6 +529,7 @@ spec fn Ledger.is_settled(
     payer_at(unit.payers, at),
     unit.expected,
     taken,
+    unit.admitted_at,
     was,
   )
 }

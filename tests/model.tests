@@ -61,7 +61,15 @@ type Part {
   unused: Int = 0,
 }
 
-type Running { ticket: Ticket, team: Int, parts: List<Int>, expected: Int, held: Int = 0 }
+type Running {
+  ticket: Ticket,
+  team: Int,
+  parts: List<Int>,
+  expected: Int,
+  held: Int = 0,
+  // The teams that have started a period since it was admitted.
+  late_at: Set<Int> = Set(),
+}
 
 type Model {
   now: Int = 0,
@@ -128,6 +136,7 @@ fn Model.cover(edit self) {
 
 fn Model.start_period(edit self, team: Int) {
   @teams[team].admitted = 0
+  for edit unit in @running { unit.late_at.add(team) }
   for edit part in @parts {
     if part.team != team { continue }
     charged = max(part.charged - part.covered - part.unused, 0) + part.overrun
@@ -177,7 +186,18 @@ fn Model.settle(edit self, unit: Running, actual: Int) {
   for paid in unit.parts {
     at = if @parts[paid].has_ended { @common(@parts[paid].team) } else { paid }
     @parts[at].overrun += max(actual - unit.expected, 0)
-    if @teams[unit.team].name is not none { @parts[at].unused += max(unit.expected - actual, 0) }
+    if @teams[unit.team].name is none { continue }
+
+    unused = max(unit.expected - actual, 0)
+    edit part = @parts[at]
+    if unit.late_at.has(part.team) {
+      part.unused += unused
+      continue
+    }
+
+    part.charged -= unused
+    part.covered = min(part.covered, part.charged)
+    @teams[part.team].admitted -= unused
   }
 }
 

@@ -215,7 +215,7 @@ test "the common part's unused time doesn't pay an ending reserve's debt" {
   run(edit gate, "small", 25_000)
   end_reserve(edit gate, each(true, false))
   gate.report(ticket, 0)
-  expect usable_of_big(gate) == [15_000, 45_000, 50_000]
+  expect usable_of_big(gate) == [25_000, 45_000, 50_000]
 }
 
 test "an ending reserve pays its debt once when a pause ends" {

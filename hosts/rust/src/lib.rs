@@ -106,7 +106,8 @@ pub struct Permit {
 }
 
 impl Permit {
-    /// Reports how long the unit took. Any overrun is charged against the next period.
+    /// Reports how long the unit took. Any overrun is charged against the next period, and what it
+    /// didn't use of its estimate is given back at once.
     pub fn report(mut self, actual_micros: u64) -> Result<(), Error> {
         let ticket = self.ticket.take().expect("a permit has its ticket until it's reported");
         self.gate.lock().report(ticket, actual_micros)

@@ -231,6 +231,8 @@ fn the_largest_numbers_are_accepted() {
     let gate = nested(share(u64::MAX, 1 << 60), share(u64::MAX, 1 << 60));
     block_on(gate.admit("team", 0)).unwrap().report(u64::MAX).unwrap();
     block_on(gate.admit("team", u64::MAX)).unwrap().report(0).unwrap();
+    assert_eq!(gate.usable_micros("team").unwrap(), u64::MAX);
+    block_on(gate.admit("team", u64::MAX)).unwrap().report(u64::MAX).unwrap();
     let mut sleeper = pin!(gate.admit("team", u64::MAX));
     assert!(!is_ready(sleeper.as_mut()));
     thread::sleep(Duration::from_millis(20));

@@ -96,8 +96,9 @@ fn the_next_period_is_charged_the_overrun_and_no_more() {
 }
 
 #[test]
-fn finishing_early_only_comes_off_what_would_be_carried() {
-    assert_eq!(charges(400, report(100)), [400, 0, 0]);
+fn finishing_early_comes_off_the_debt_and_then_the_period_under_way() {
+    assert_eq!(charges(400, report(100)), [100, 0, 0]);
+    assert_eq!(charges(1600, report(700)), [700, 0, 0]);
     assert_eq!(charges(1600, report(1250)), [1000, 250, 0]);
 }
 
@@ -159,7 +160,7 @@ fn a_reported_permit_costs_what_was_reported_however_long_it_was_held() {
 #[test]
 fn a_worker_with_nothing_to_do_can_report_zero() {
     assert_eq!(charges(0, report(0)), [0, 0, 0]);
-    assert_eq!(charges(1600, report(0)), [1000, 0, 0]);
+    assert_eq!(charges(1600, report(0)), [0, 0, 0]);
 }
 
 #[test]
