@@ -25,7 +25,7 @@
 - A child's quota may be larger than its parent's. The parent still limits it.
 - A group with children can't be removed.
 - Quota that a period leaves unused is lost.
-- The part of a crossing unit that's past the quota is carried on as debt.
+- The part of a crossing unit that's past the quota is carried on as debt, less what's given back in that period.
 - A unit that reports less than its estimate gives the difference back at once, at its group and each ancestor. It comes off what the part that paid has been charged in the period under way, debt first, and never takes that below 0. A report of 0 gives back the whole estimate, and a dropped permit gives nothing back.
 - The difference also comes off the period's admissions, if this period admitted the unit. Each group in the chain goes by its own periods.
 - A late report leaves the period's admissions as they are, and no part ever has more left than its size less what it has admitted in the period. So a late report clears debt, and frees time that went to earlier periods' debts, but no more.

@@ -233,7 +233,9 @@ pub spec fn Account.left(self, child: Child?) -> Int {
 
 pub fn Account.remaining(self, child: Child?, now: Instant) -> Micros {
   claim result == @as_of(now).left(child)
-  claim if @as_of(now).reserved == 0 { result == max(@quota - @as_of(now).common.charged(), 0) }
+  claim if @as_of(now).reserved == 0 {
+    result == max(@quota - max(@as_of(now).common.charged(), @as_of(now).admitted), 0)
+  }
 
   period_number = @period_number_at(now)
   in_common = @common_in(period_number).remaining()
@@ -482,10 +484,7 @@ pub spec fn Account.has_closed(self, child: Child, before: Account, now: Instant
   resumed_debt = min(closed.budget.debt, max(closed.budget.charged() - closed.size, 0))
   not @has_had_reserve(child)
     and @removed_owe == was.removed_owe + closed.budget.carried()
-    and @removed_owe_if_resumed
-      == was.removed_owe_if_resumed
-        + max(resumed_debt - closed.budget.unused, 0)
-        + closed.budget.overrun
+    and @removed_owe_if_resumed == was.removed_owe_if_resumed + resumed_debt + closed.budget.overrun
     and @ending_owe == was.ending_owe - closed.owes_at_end(was.common.period_number)
     and @next_reserved == was.next_reserved - closed.next_size
     and @quota == was.quota

@@ -24,22 +24,20 @@ pub type Budget {
   pub readonly used: Micros = 0,
   // What has been charged, but didn't fit in the quota.
   pub readonly debt: Total = 0,
-  // How much longer than expected the units reported in this period were, and how much shorter the
-  // late ones were. They're kept apart until the period ends.
+  // How much longer than expected the units reported in this period were. It's kept apart until the
+  // period ends, so that it never closes this one, and nothing that's given back comes off it.
   pub readonly overrun: Total = 0,
-  pub readonly unused: Total = 0,
   // The expected costs of the units that this period has admitted, less what they've given back.
+  // It's only above `used + debt` after a late report, which comes off those and not off this.
   pub readonly admitted: Total = 0,
 } where debt <= i128.max_value() - overrun  // So working out what it owes can't overflow.
-  // Nothing that this period has admitted is forgotten, unless it's given back.
-  claim @admitted <= @used + @debt
   // A group that's in debt has nothing left to spend.
   claim @debt == 0 or @used >= @quota
 
 pub fn Budget.new(quota: Micros) -> Budget {
   claim result.quota == quota and result.remaining() == quota
   claim result.period_number == 0 and result.charged() == 0
-  claim result.overrun == 0 and result.unused == 0
+  claim result.overrun == 0 and result.admitted == 0
 
   Budget { quota }
 }
@@ -48,21 +46,22 @@ pub fn Budget.new(quota: Micros) -> Budget {
 pub spec fn Budget.charged(self) -> Int { @used + @debt }
 
 // What the next period will be charged before it admits anything.
-pub spec fn Budget.carried(self) -> Int { max(@debt - @unused, 0) + @overrun }
+pub spec fn Budget.carried(self) -> Int { @debt + @overrun }
 
 pub fn Budget.owed(self) -> Total {
   claim result == @carried()
 
-  max(@debt - @unused, 0) + @overrun
+  @debt + @overrun
 }
 
 // How far this period's charges go past its quota.
 pub spec fn Budget.excess(self) -> Int { max(@charged() - @quota, 0) }
 
+// Returns what's left to admit. Whatever late reports give back, a period only admits its quota.
 pub fn Budget.remaining(self) -> Micros {
-  claim result == max(@quota - @charged(), 0)
+  claim result == max(@quota - max(@charged(), @admitted), 0)
 
-  if @used < @quota { @quota - @used } else { 0 }
+  u64(max(i128(@quota) - max(i128(@used), @admitted), 0))
 }
 
 // Returns the budget as it stands in a period, if each one since it was used has had `quota`.
@@ -82,7 +81,6 @@ pub fn Budget.in_period(
       and result.charged() == max(@carried() + inherited - (ended - 1) * quota, 0)
       and result.debt == result.excess()
       and result.overrun == 0
-      and result.unused == 0
       and result.admitted == 0
   }
 
@@ -103,7 +101,7 @@ pub fn Budget.charge(edit self, expected: Micros) {
   // Without this unit, the period's admissions are still below the quota.
   claim @admitted - expected < @quota
 
-  paid = min(expected, @remaining())
+  paid = min(expected, @quota - @used)
   @used += paid
   @debt = expected - paid
   @admitted += expected
@@ -117,7 +115,6 @@ pub spec fn Budget.is_charged(self, expected: Micros, was: Budget) -> Bool {
     and @quota == was.quota
     and @period_number == was.period_number
     and @overrun == was.overrun
-    and @unused == was.unused
 }
 
 // Records how long a unit really took. The next period pays for an overrun, and unused time comes
@@ -131,15 +128,10 @@ pub fn Budget.report(edit self, expected: Micros, actual: Micros, is_late: Bool)
   }
 
   unused = expected - actual
-  if is_late {
-    @unused += unused
-    return
-  }
-
   cleared = u64(min(@debt, i128(unused)))
   @debt -= cleared
-  @used -= unused - cleared
-  @admitted -= unused
+  @used -= min(unused - cleared, @used)
+  if not is_late { @admitted -= unused }
 }
 
 // True if the unit's unused time has come off what the budget `was` charged, debt first, and the
@@ -151,12 +143,11 @@ pub spec fn Budget.is_settled(
   is_late: Bool,
   was: Budget,
 ) -> Bool {
-  unused = if is_late { 0 } else { max(expected - actual, 0) }
-  @charged() == was.charged() - unused
+  unused = max(expected - actual, 0)
+  @charged() == max(was.charged() - unused, 0)
     and @debt == max(was.debt - unused, 0)
-    and @admitted == was.admitted - unused
+    and @admitted == was.admitted - (if is_late { 0 } else { unused })
     and @overrun == was.overrun + max(actual - expected, 0)
-    and @unused == was.unused + max(expected - actual, 0) - unused
     and @quota == was.quota
     and @period_number == was.period_number
 }

@@ -148,3 +148,122 @@ test "a removed group's unit gives nothing back" {
   gate.report(ticket, 0)
   expect all_usable(gate) == [10_000, 10_000, 10_000]
 }
+
+test "a late report gives back at once what its unit's debt took from this period" {
+  var gate = company()
+  ticket = admit(edit gate, "search", 100_000)
+  expect usable_next(gate) == [0, 0, 0]
+  gate.report(ticket, 55_000)
+  expect all_usable(gate) == [45_000, 5000, 45_000]
+  expect usable_next(gate) == [50_000, 30_000, 50_000]
+}
+
+test "a late report never gives a period more than its quota" {
+  var gate = company()
+  ticket = admit(edit gate, "search", 25_000)
+  next_period()
+  gate.report(ticket, 0)
+  expect all_usable(gate) == [50_000, 30_000, 50_000]
+  run(edit gate, "search", 40_000, 40_000)
+  expect usable_next(gate) == [50_000, 20_000, 50_000]
+}
+
+test "permits that are held over never let a period admit more than its quota" {
+  var gate = company()
+  held = List.filled_by(4, _ => {
+    ticket = admit(edit gate, "search", 30_000)
+    next_period()
+    ticket
+  })
+
+  run(edit gate, "search", 30_000, 30_000)
+  for ticket in held {
+    gate.report(ticket, 0)
+    expect gate.try_admit("search", 30_000) == :wait(500_000)
+  }
+
+  expect all_usable(gate) == [20_000, 0, 20_000]
+}
+
+test "a late report clears the debt of this period's crossing unit, but doesn't reopen it" {
+  var gate = company()
+  ticket = admit(edit gate, "search", 25_000)
+  next_period()
+  run(edit gate, "search", 45_000, 45_000)
+  gate.report(ticket, 0)
+  expect all_usable(gate) == [5000, 0, 5000]
+  gate.set_quota("search", 46_000)
+  expect gate.usable_micros("search") == 1000
+  gate.set_quota("search", 30_000)
+  expect usable_next(gate) == [50_000, 30_000, 50_000]
+}
+
+test "a late report and a prompt one may together give back more than the period was charged" {
+  var gate = company()
+  late = admit(edit gate, "search", 25_000)
+  next_period()
+  prompt = admit(edit gate, "search", 10_000)
+  gate.report(late, 0)
+  expect all_usable(gate) == [40_000, 20_000, 40_000]
+  gate.report(prompt, 1000)
+  expect all_usable(gate) == [49_000, 29_000, 49_000]
+}
+
+test "a late report never lets the common part spend a reserve, or a reserve the common part" {
+  var gate = company_with_reserve()
+  gate.set_quota("search", 1_000_000)
+  of_ads = admit(edit gate, "ads", 10_000)
+  next_period()
+  run(edit gate, "ads", 30_000, 30_000)
+  gate.report(of_ads, 0)
+  expect all_usable(gate) == [0, 20_000, 0]
+
+  of_search = admit(edit gate, "search", 10_000)
+  next_period()
+  run(edit gate, "search", 20_000, 20_000)
+  gate.report(of_search, 0)
+  run(edit gate, "search", 10_000, 10_000)
+  run(edit gate, "ads", 20_000, 20_000)
+  expect usable_next(gate) == [30_000, 50_000, 30_000]
+}
+
+test "a report can be late for one group in its chain, and not for another" {
+  var gate = company()
+  gate.add_group("job", "search", Share { quota_micros: 12_000, period_micros: 100_000 })
+  ticket = admit(edit gate, "job", 10_000)
+  _ = tasks.sleep(100ms)
+  run(edit gate, "job", 5000, 5000)
+  gate.report(ticket, 2000)
+  expect gate.usable_micros("job") == 7000
+  expect all_usable(gate) == [43_000, 23_000, 43_000]
+}
+
+test "a late report clears the debt that its ended reserve passed to the common part" {
+  var gate = company_with_reserve()
+  ticket = admit(edit gate, "search", 45_000)
+  gate.set_reserve("search", 0)
+  expect usable_next(gate) == [25_000, 15_000, 25_000]
+  gate.report(ticket, 25_000)
+  expect all_usable(gate) == [45_000, 30_000, 45_000]
+}
+
+test "time that's given back in a pause clears debt, and opens nothing" {
+  var gate = company()
+  ticket = admit(edit gate, "search", 50_000)
+  gate.set_quota("search", 0)
+  if each(true, false) { next_period() }
+  gate.report(ticket, 0)
+  expect all_usable(gate) == [50_000, 0, 50_000]
+  gate.set_quota("search", 30_000)
+  expect all_usable(gate) == [50_000, 30_000, 50_000]
+}
+
+test "a late report counts against a crossing unit that comes later in its period" {
+  var gate = company()
+  ticket = admit(edit gate, "search", 15_000)
+  next_period()
+  run(edit gate, "search", 20_000, 20_000)
+  gate.report(ticket, 0)
+  run(edit gate, "search", 30_000, 30_000)
+  expect usable_next(gate) == [50_000, 25_000, 50_000]
+}

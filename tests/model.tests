@@ -55,10 +55,10 @@ type Part {
   size: Int = 0,
   has_ended: Bool = false,
   charged: Int = 0,
+  admitted: Int = 0,
   // The most of `charged` that a quota has covered at any time in this period.
   covered: Int = 0,
   overrun: Int = 0,
-  unused: Int = 0,
 }
 
 type Running {
@@ -107,7 +107,10 @@ fn Model.quota_of(self, part: Part) -> Int {
   )
 }
 
-fn Model.left_in(self, part: Int) -> Int { max(@quota_of(@parts[part]) - @parts[part].charged, 0) }
+fn Model.left_in(self, at: Int) -> Int {
+  part = @parts[at]
+  max(@quota_of(part) - max(part.charged, part.admitted), 0)
+}
 
 // Returns the parts of `team` that could pay for a unit of `worker`, with any reserve first.
 fn Model.payers(self, team: Int, worker: Int) -> List<Int> {
@@ -139,8 +142,8 @@ fn Model.start_period(edit self, team: Int) {
   for edit unit in @running { unit.late_at.add(team) }
   for edit part in @parts {
     if part.team != team { continue }
-    charged = max(part.charged - part.covered - part.unused, 0) + part.overrun
-    part = Part { ..part, charged, covered: 0, overrun: 0, unused: 0 }
+    charged = part.charged - part.covered + part.overrun
+    part = Part { ..part, charged, admitted: 0, covered: 0, overrun: 0 }
   }
 
   for child in 0..@teams.size {
@@ -190,13 +193,11 @@ fn Model.settle(edit self, unit: Running, actual: Int) {
 
     unused = max(unit.expected - actual, 0)
     edit part = @parts[at]
-    if unit.late_at.has(part.team) {
-      part.unused += unused
-      continue
-    }
-
-    part.charged -= unused
+    part.charged = max(part.charged - unused, 0)
     part.covered = min(part.covered, part.charged)
+    if unit.late_at.has(part.team) { continue }
+
+    part.admitted -= unused
     @teams[part.team].admitted -= unused
   }
 }
@@ -280,6 +281,7 @@ fn Model.step(edit self, edit gate: Gate, step: Step) {
 
           for part in parts {
             @parts[part].charged += expected
+            @parts[part].admitted += expected
             @teams[@parts[part].team].admitted += expected
           }
 
@@ -394,6 +396,31 @@ test "no estimate gets a team more than its share" (units: List<(Time, Time)>, q
           break
         }
       }
+    }
+  }
+}
+
+// Nor does this. It adds up what each period's own units may really take, while permits are held.
+test "no order of reports lets a period admit past its quota" {
+  var rng = random.new(each(0..100))
+  var ledger = Ledger(), now = 0, held = List<(Ticket, Int)>()
+  ledger.add_group("team", none, Share { quota_micros: 20, period_micros: 10 })
+  ledger.add_group("job", "team", Share { quota_micros: 1000, period_micros: 7 })
+  ledger.set_reserve("job", u64(rng.below(3) * 10), now)
+
+  // The period that admitted each unit, and its estimate until it reports less.
+  var units = List<(Int, Int)>()
+  for _ in 0..400 {
+    now += rng.below(2)
+    time = rng.below(13)
+    if held.size > rng.below(12) {
+      (ticket, at) = held.remove(rng.below(held.size))
+      ledger.report(ticket, u64(time / 2), now)
+      units[at].1 = min(units[at].1, time / 2)
+    } else if ledger.try_admit(["team", "job"][rng.below(2)], u64(time), now) is :admitted(ticket) {
+      expect units.sum(((period, cost)) => if period == now / 10 { cost } else { 0 }) < 20
+      held.push((ticket, units.size))
+      units.push((now / 10, time))
     }
   }
 }
