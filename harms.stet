@@ -34,11 +34,18 @@ pub fn a_wait_is_never_too_long(
 
     if ledger.remaining(chain, at, now) == 0
         and ledger.groups.at(id).account.time_to_next_period(now) == wait {
+      proof a_period_does_not_reopen_by_itself(ledger.groups.at(id).account, now, later)
       return ledger.remaining(chain, at, later) == 0 and ledger.usable(name, later) == 0
     }
   }
 
   false
+}
+
+proof fn a_period_does_not_reopen_by_itself(account: Account, now: Instant, later: Instant) {
+  claim if now <= later < now + account.time_to_next_period(now) {
+    identical(account.as_of(later), account.as_of(now))
+  }
 }
 
 // Removing a group changes no other group's chain of ancestors, or its usable time in the period
