@@ -182,6 +182,95 @@ pub fn an_abandoned_unit_pays_for_its_time_and_not_its_wait(
   paid_at_once + paid_later == max(i128(expected), i128(abandoned - admitted))
 }
 
+// At each group in a unit's chain, a report takes no time from anyone, and gives nobody more than
+// the unit's estimate less what it took. A second report is refused, and changes nothing.
+pub fn a_unit_gives_back_no_more_than_it_left_and_only_once(
+  before: Ledger,
+  ticket: Ticket,
+  at: Int,
+  asker: Child?,
+  actual: Micros,
+  again: Micros,
+  now: Instant,
+  later: Instant,
+) -> ProofOnly<Bool> {
+  claim succeeds and result
+
+  unit = before.unit(ticket) else return proof_only(true)
+  id = unit.chain.get(at) else return proof_only(true)
+  if not before.groups.has(id) { return proof_only(true) }
+
+  var ledger = copy before
+  ledger.report(ticket, actual, now)
+  var is_refused = false
+  ledger.report(ticket, again, later) catch _ { is_refused = true }
+
+  left = ledger.groups.at(id).account.remaining(asker, now)
+  spec gain = left - before.groups.at(id).account.remaining(asker, now)
+  proof_only(is_refused and 0 <= gain <= max(unit.expected - actual, 0))
+}
+
+// A unit that finishes early, in the period that admitted it, leaves every part charged as it would
+// have been with an exact estimate. So no time has moved between the common part and any reserve.
+pub fn finishing_early_costs_each_part_what_an_exact_estimate_would(
+  before: Account,
+  child: Child?,
+  any_child: Child,
+  expected: Micros,
+  actual: Micros,
+  admitted: Instant,
+  reported: Instant,
+) -> ProofOnly<Bool> {
+  claim succeeds and result
+
+  var exact = before.as_of(admitted)
+  if actual > expected
+      or exact.remaining(child, admitted) == 0
+      or admitted / Int(exact.period) != exact.common.period_number
+      or reported / Int(exact.period) != exact.common.period_number {
+    return proof_only(true)
+  }
+
+  var early = copy exact
+  _ = exact.charge(child, actual)
+  payer = early.charge(child, expected)
+  early.catch_up(reported)
+  early.report(child, payer, expected, actual, admitted)
+
+  proof_only(
+    early.admitted == exact.admitted
+      and identical(early.common, exact.common)
+      and identical(early.reserve(any_child), exact.reserve(any_child)),
+  )
+}
+
+// A late report makes no room for more than the quota, in the whole group or in any of its parts.
+pub fn a_late_report_never_reopens_what_this_period_admitted(
+  before: Account,
+  child: Child?,
+  payer: Payer,
+  asker: Child,
+  expected: Micros,
+  actual: Micros,
+  admitted: Instant,
+) -> ProofOnly<Bool> {
+  claim succeeds and result
+
+  if admitted / Int(before.period) >= before.common.period_number { return proof_only(true) }
+
+  var after = copy before
+  after.report(child, payer, expected, actual, admitted)
+
+  spec reserve = before.reserve(asker)
+  spec in_common = max(before.common.quota - before.common.admitted, 0)
+  spec in_reserve = max(reserve.size - reserve.budget.admitted, 0)
+  proof_only(
+    after.left(none) <= in_common
+      and after.left(asker) <= in_common + in_reserve
+      and after.left(asker) <= max(before.quota - before.admitted, 0),
+  )
+}
+
 // Unless its parent is paused, each period starts with a group's reserve whole, less what the
 // reserve itself owes. That's so whatever the common part and the other reserves owe.
 pub fn a_period_starts_with_each_reserve_whole(
