@@ -170,3 +170,37 @@ test "a team whose long units fail gets no more than its share" {
   share_ms = (elapsed() / 100ms + 1) * 30
   expect 6000 <= taken.sum() <= share_ms + 4 * 50
 }
+
+test "time that's given back goes to the next worker to ask, and wakes no sleeper" {
+  ticket = admit("search", 30_000)
+  times = tasks.map_index(2, task => {
+    if task == 0 { return admitted_at("search", 1ms) }
+    _ = tasks.sleep(10ms)
+    SharedGate.report(ticket, 10_000)
+    admitted_at("search", 1ms)
+  })
+
+  expect times == [100ms, 10ms]
+}
+
+test "workers with careful estimates share their whole quota, and no more" {
+  simulate(only: [], () => {
+    sim.set_max_delay(0s)
+
+    // Each worker returns the period of each unit that it was admitted.
+    periods = tasks.map_index(4, _ => {
+      var admitted = List<Int>()
+      while elapsed() < 200ms {
+        ticket = admit("search", 10_000)
+        admitted.push(elapsed() / 100ms)
+        _ = tasks.sleep(2ms)
+        SharedGate.report(ticket, 2000)
+      }
+
+      admitted
+    })
+
+    all = periods.flat_map(admitted => admitted)
+    expect [0, 1].map(number => all.count(period => period == number)) == [15, 15]
+  })
+}

@@ -5,7 +5,7 @@
 use std::future::Future;
 use std::pin::{pin, Pin};
 use std::sync::Arc;
-use std::task::{Context, Wake, Waker};
+use std::task::{Context, Poll, Wake, Waker};
 use std::thread;
 use std::time::{Duration, Instant};
 use workgate::{block_on, Error, ErrorKind, Gate, Refusal, Share};
@@ -151,6 +151,28 @@ fn threads_that_race_get_no_more_than_the_quota_while_an_admin_works() {
         workers.into_iter().map(|worker| worker.join().unwrap()).sum()
     });
     assert_eq!(admitted, 1001);
+}
+
+#[test]
+fn threads_that_race_to_finish_early_are_charged_just_what_they_took() {
+    let gate = nested(share(50_000, HOUR), share(30_000, HOUR));
+    let work = || {
+        let mut admitted = 0;
+        while let Poll::Ready(permit) =
+            pin!(gate.admit("team", 10_000)).poll(&mut Context::from_waker(Waker::noop()))
+        {
+            permit.unwrap().report(2).unwrap();
+            admitted += 1;
+        }
+        admitted
+    };
+
+    // A thread stops when it's first told to wait, and the last one uses all that's left.
+    let admitted: usize = thread::scope(|scope| {
+        [(); 4].map(|()| scope.spawn(work)).into_iter().map(|worker| worker.join().unwrap()).sum()
+    });
+    assert_eq!(admitted, 15_000);
+    assert_eq!(["team", "company"].map(|name| gate.usable_micros(name).unwrap()), [0, 20_000]);
 }
 
 #[test]
