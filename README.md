@@ -38,6 +38,14 @@ A permit that's reported costs what was reported. One that's dropped without a r
 - On an idle machine a sleeper wakes about 0.2 ms after the period starts. Use periods well above that.
 - Only memory limits how many workers can sleep. One thread, which the first sleeper starts, wakes them all. Each sleeper asks again in every period, so a large backlog with a short period keeps your executor busy.
 
+## What finishing early gives back
+When a unit reports less than its estimate, its group and each ancestor get the difference back at once. So a careful estimate only holds time while the unit runs: a team with 30 ms, whose units expect 10 ms and take 2, gets 15 of them in a period. A report of 0 gives back the whole estimate.
+
+- The time goes back to the part that paid, whether that's a reserve or the common part, and clears that part's debt first. It never comes off an overrun that's reported in the same period.
+- The next worker to ask can use it. A worker that's already asleep sleeps on until the next period, and what nobody has used by then is lost.
+- A unit that's reported in a later period than the one that admitted it still clears debt, and frees the time that debt took from the period under way. It never lets that period admit more than its quota.
+- A dropped permit gives nothing back, and neither does a unit whose group has been removed.
+
 ## Protecting a small team
 A quota is only a ceiling, so a team with many workers can use up its company's time before a sibling asks. A reserve keeps part of each of the parent's periods for one child:
 
@@ -55,8 +63,10 @@ Company's quota now has two parts: 20 ms that only small can use, and a common 3
 
 A raise that would take the reserves past the parent's quota is refused, and so is a quota below their total, except for 0. To end a reserve, set it to 0 or remove its group. When the parent's next period starts, its time and its debt pass to the common part.
 
+**The common part's debt waits for as long as reserves take the whole quota.** Nothing is left for it to pay with, so it's still owed when the common part next has time, however much later that is.
+
 **What can still cut a reserve short:**
-- **An oversized unit** of a sibling, or of the parent's own workers, in the period that admits it. If big is admitted a unit that expects 45 ms, company has at most 5 ms left in that period, for anyone. Later periods aren't affected. To limit this, keep estimates small beside the reserve.
+- **An oversized unit** of a sibling, or of the parent's own workers, in the period that admits it. If big is admitted a unit that expects 45 ms, company has at most 5 ms left in that period, for anyone, until that unit reports less. Later periods aren't affected. To limit this, keep estimates small beside the reserve.
 - **The team's own debt,** from its overruns, its dropped permits, and its units that crossed the reserve.
 - **The team's own quota,** and that of any group between it and the worker.
 - **The ancestors above its parent.** A reserve only protects a team from its siblings, so give the parent a reserve too if it has busy siblings of its own.
@@ -64,14 +74,17 @@ A raise that would take the reserves past the parent's quota is refused, and so 
 
 ## What's proved
 These hold for any tree of groups, at any time:
-- Usable time is the smallest remaining quota among a group and its ancestors. A remaining quota is what's left of the common part and of the reserve that the unit comes through, up to the whole quota less what the period has admitted. With no reserves, it's the quota less what the period has been charged.
+- Usable time is the smallest remaining quota among a group and its ancestors. A remaining quota is what's left of the common part and of the reserve that the unit comes through, up to the whole quota less what the period has admitted. A part has its size left, less the larger of what it has been charged and what it has admitted in the period. With no reserves, the common part is the whole quota.
 - A unit is admitted exactly when none of those is spent. It's then charged once to each of those groups, and to no other. The reserve pays for all of it if that has time left, and otherwise the common part does. No other part changes.
-- Leaving out the newest unit, the expected costs that a group has admitted in a period are below its quota at the time, however many reserves it has. What a unit costs past the end of the part that pays becomes that part's debt.
+- Leaving out the newest unit, the expected costs that a group has admitted in a period, less what those units have given back, are below its quota at the time, however many reserves it has. If a unit takes a part's charges past its size, the excess becomes that part's debt.
 - Unless the parent is paused, each of its periods starts with every reserve whole, less only what that reserve owes.
 - A new reserve reads back at once, and changes no part until the parent's next period. Reserves and quotas are refused exactly when NOTES.md says, and a refusal changes nothing.
 - Whether a reserve is kept, resized, set to 0 or closed by a removal, the next period starts owing the same in all. The debt stays with the reserve unless that has ended, and no sibling's reserve changes.
 - A worker that has to wait is told to sleep until the latest next period among the spent groups. Time alone gives its group nothing to use before then.
-- A report adds its overrun to the next period of each group in the unit's chain that still exists, leaves their current period alone, and uses up the unit's ticket. It goes to just one part of each: the reserve that paid, if the child still has it, and otherwise the common part. If the unit finished early, its unused time comes off that part's debt when the period ends, whichever unit made that debt.
+- A report adds its overrun to the next period of each group in the unit's chain that still exists, and uses up the unit's ticket. It goes to just one part of each: the reserve that paid, if the child still has it, and otherwise the common part.
+- A unit's unused time comes off that same part's charges at once, debt first and down to 0 at most, and never off the period's overruns. It comes off the period's admissions exactly when that period admitted the unit. So a late report makes no room for more than the quota, or than any part's size.
+- A report takes no time from anyone in the period under way, and gives nobody more than the unit's estimate less what it reported. A second report is refused.
+- If a unit is admitted and then finishes early in the same period, with no call in between, every part is left as an exact estimate would have left it.
 - A unit that the gate is told to abandon is settled as if it had then reported the larger of its estimate and the time since its admission. Each group in its chain that still exists is charged exactly that, and nothing for a wait before the admission.
 - In each new period, a part pays as much of what it owes as its size covers, and carries the rest on. That comes to the same whether or not the group is used in between.
 - A new quota applies from the period under way, and those that have ended are settled at the old one. It creates no debt, and each part only pays off as much as it has room for. It changes no reserve's size, but 0 pauses every part.
@@ -86,6 +99,7 @@ The proofs stop at the Stet library. They say nothing of a call that panics, or 
 - That a new group starts with no reserve, even if it takes a removed one's name.
 - That a team with one worker gets its whole reserve beside 32 workers that overrun, and that admission is no slower beside 100,000 reserves, within a factor of 5 that allows for a busy machine.
 - Long runs of calls on the gate, which are compared with a slow model, and that neither wrong estimates nor long units that fail get a team more than its share over time.
+- That workers with careful estimates share their whole quota, and that what they give back wakes no sleeper.
 - The Rust crate, on real threads and the real clock:
   - Its locking, and that a sleeper holds nobody up.
   - That a permit costs exactly what was reported, and that dropping one, even in a panic, has the gate abandon its unit. That's so whether or not the worker slept first.
@@ -96,7 +110,7 @@ The proofs stop at the Stet library. They say nothing of a call that panics, or 
   - That a sleeper is woken even if its waker changes, or another's panics, and that those who have waited longest are woken first.
 
 ## What's checked at run time
-An argument that's out of range is refused. Overflow of a group's totals, and a monotonic clock that goes back past the gate's making, would abort the call and may close the gate, as may running out of memory. Overflow would take 2^63 of the largest reports. If the system refuses the thread that wakes sleepers, `admit` panics.
+An argument that's out of range is refused. Overflow of a group's totals, and a monotonic clock that goes back past the gate's making, would abort the call and may close the gate, as may running out of memory. Overflow would take 2^63 of the largest reports. A report would abort too if it took a period's admissions below 0, which only a bug could cause. If the system refuses the thread that wakes sleepers, `admit` panics.
 
 The gate trusts what workers report, and can't stop a unit once it's admitted. A permit that's never reported or dropped, because its job hangs or leaks it, has only paid its estimate.
 
@@ -111,4 +125,5 @@ The gate trusts what workers report, and can't stop a unit once it's admitted. A
 | hosts/rust/ | The crate that programs use, which does the locking and sleeping, with its example and tests |
 | tests/model.tests | The slow model |
 | tests/reserves.tests | Worked cases of reserves |
+| tests/giving_back.tests | Worked cases of finishing early |
 | test/hosts.sh | Builds the library, and runs the Rust tests and the example |
