@@ -66,36 +66,48 @@ A raise that would take the reserves past the parent's quota is refused, and so 
 **The common part's debt waits for as long as reserves take the whole quota.** Nothing is left for it to pay with, so it's still owed when the common part next has time, however much later that is.
 
 **What can still cut a reserve short:**
-- **An oversized unit** of a sibling, or of the parent's own workers, in the period that admits it. If big is admitted a unit that expects 45 ms, company has at most 5 ms left in that period, for anyone, until that unit reports less. Later periods aren't affected. To limit this, keep estimates small beside the reserve.
+- **An oversized unit** of a sibling, or of the parent's own workers, in the period that admits it. If big is admitted a unit that expects 45 ms, company has at most 5 ms left in that period, for anyone, until that unit reports less. That unit doesn't affect later periods, but one that finishes early leaves no debt, so big can do the same in every period. To limit this, keep estimates small beside the reserve.
 - **The team's own debt,** from its overruns, its dropped permits, and its units that crossed the reserve.
 - **The team's own quota,** and that of any group between it and the worker.
 - **The ancestors above its parent.** A reserve only protects a team from its siblings, so give the parent a reserve too if it has busy siblings of its own.
 - **An admin** who pauses the parent, or lowers its quota partway through a period.
 
 ## What's proved
-These hold for any tree of groups, at any time:
-- Usable time is the smallest remaining quota among a group and its ancestors. A remaining quota is what's left of the common part and of the reserve that the unit comes through, up to the whole quota less what the period has admitted. A part has its size left, less the larger of what it has been charged and what it has admitted in the period. With no reserves, the common part is the whole quota.
-- A unit is admitted exactly when none of those is spent. It's then charged once to each of those groups, and to no other. The reserve pays for all of it if that has time left, and otherwise the common part does. No other part changes.
-- Leaving out the newest unit, the expected costs that a group has admitted in a period, less what those units have given back, are below its quota at the time, however many reserves it has. If a unit takes a part's charges past its size, the excess becomes that part's debt.
-- Unless the parent is paused, each of its periods starts with every reserve whole, less only what that reserve owes.
-- A new reserve reads back at once, and changes no part until the parent's next period. Reserves and quotas are refused exactly when NOTES.md says, and a refusal changes nothing.
-- Whether a reserve is kept, resized, set to 0 or closed by a removal, the next period starts owing the same in all. The debt stays with the reserve unless that has ended, and no sibling's reserve changes.
-- A worker that has to wait is told to sleep until the latest next period among the spent groups. Time alone gives its group nothing to use before then.
-- A report adds its overrun to the next period of each group in the unit's chain that still exists, and uses up the unit's ticket. It goes to just one part of each: the reserve that paid, if the child still has it, and otherwise the common part.
-- A unit's unused time comes off that same part's charges at once, debt first and down to 0 at most, and never off the period's overruns. It comes off the period's admissions exactly when that period admitted the unit. So a late report makes no room for more than the quota, or than any part's size.
-- A report takes no time from anyone in the period under way, and gives nobody more than the unit's estimate less what it reported. A second report is refused.
-- If a unit is admitted and then finishes early in the same period, with no call in between, every part is left as an exact estimate would have left it.
-- A unit that the gate is told to abandon is settled as if it had then reported the larger of its estimate and the time since its admission. Each group in its chain that still exists is charged exactly that, and nothing for a wait before the admission.
-- In each new period, a part pays as much of what it owes as its size covers, and carries the rest on. That comes to the same whether or not the group is used in between.
-- A new quota applies from the period under way, and those that have ended are settled at the old one. It creates no debt, and each part only pays off as much as it has room for. It changes no reserve's size, but 0 pauses every part.
-- Removing a group changes no other group's chain of ancestors, or its usable time in the parent's period under way. If it has no reserve, it changes no usable time later either. No link leads to a removed group. A removed group's unit credits no one with its unused time.
-- No call changes an existing group's name, parent or period. A new ticket is never one that's in use, and no call touches another unit's ticket.
-- Each of the gate's methods calls the ledger with its own arguments. Where the time matters, it reads the clock in that call, and counts from when the gate was made.
+These hold for any tree of groups, at any time. A group's *chain* is itself and its ancestors. Its quota is split into *parts*: each child's reserve, and the common part, which is all the rest.
 
-The proofs stop at the Stet library. They say nothing of a call that panics, or of the sleep and the permit, which are in the Rust crate.
+**Admission**
+- Usable time is the smallest remaining quota in the chain, and a unit is admitted exactly when that's above 0.
+- A remaining quota is what's left of the common part and of the reserve that the unit comes through, but never more than the quota less what the period has admitted. What's left of a part is its size less its charges, or less its admissions in this period if those are more.
+- An admitted unit's estimate is charged once to each group in its chain, and to no other. At each, the reserve pays all of it if it has time left, and otherwise the common part does. What doesn't fit becomes that part's debt.
+- A unit is only admitted while the period's admissions are below the quota, so only the newest can cross it. Admissions are estimates, less what those units have given back, so an overrun doesn't count in them.
+- A worker that has to wait is told to sleep until every spent group in its chain has started a new period. It would have nothing to use before then, unless a report or an admin frees some time.
+
+**Reports**
+- A unit can be reported only once, and that changes only the groups in its chain that still exist. At each, only the part that paid changes. If that was a reserve that has ended, or whose group was removed, the common part takes its place.
+- An overrun is charged to the next period.
+- Unused time comes off the part's charges at once, debt first, and never off an overrun that's reported in the same period. If the unit's group has been removed, nobody gets it.
+- That time also comes off the period's admissions, but only if this period admitted the unit. So a late report never makes room for more than the quota, or than a part's size.
+- A report takes no time from anyone in the period under way, and gives nobody more than the unit's estimate less what it reported.
+- Finishing early in the period that admitted the unit leaves every part as an exact estimate would have, if no other call comes in between.
+- A unit that's abandoned, which is what dropping a permit asks for, costs the larger of its estimate and the time since its admission. Its wait costs nothing.
+
+**Periods and reserves**
+- In each new period, a part pays as much of its debt as its size covers, and carries the rest on. An idle group pays just as a busy one does.
+- Unless the parent is paused, each of its periods starts with every reserve whole, less only what that reserve owes. That doesn't mean that the team gets to use it all: see "What can still cut a reserve short".
+- A new reserve reads back at once, and changes no part until the parent's next period.
+- Resizing a reserve, ending it or removing its group leaves the next period owing the same in all, if no other call comes first. The debt stays with the reserve unless that has ended, and no sibling's reserve changes.
+
+**Changing groups**
+- Reserves and quotas are refused exactly when NOTES.md says, and a refusal changes nothing.
+- A new quota applies from the period under way, and earlier periods are settled at the old one. It adds nothing to any part's charges in this period, and each part pays off only as much debt as it has room for. No reserve changes size, but a quota of 0 pauses every part.
+- Removing a group changes no other group's chain, or its usable time in the parent's period under way. If it has no reserve, later periods don't change either. But its running units no longer give time back.
+- No call changes an existing group's name, parent or period.
+
+Each call is proved to apply these rules to its own arguments, at the time that it reads from the clock. The proofs stop at the Stet library. They say nothing of a call that panics, or of the sleep and the permit, which are in the Rust crate.
 
 ## What's only tested
-- That the gate's methods do nothing more to its ledger, and that each refusal gives the right reason.
+- That a call does nothing more than apply its rule, and that each refusal gives the right reason.
+- That pausing and resuming a parent never charges the debt of a removed child's reserve twice.
 - That a new group starts with no reserve, even if it takes a removed one's name.
 - That a team with one worker gets its whole reserve beside 32 workers that overrun, and that admission is no slower beside 100,000 reserves, within a factor of 5 that allows for a busy machine.
 - Long runs of calls on the gate, which are compared with a slow model, and that neither wrong estimates nor long units that fail get a team more than its share over time.
