@@ -1,32 +1,22 @@
 //! These check that a sleeper gets on with any executor, by giving it wakers of their own.
 
+mod common;
+
+use common::{waker, PATIENCE};
 use std::future::Future;
 use std::panic;
 use std::pin::{pin, Pin};
-use std::sync::{mpsc, Arc};
-use std::task::{Context, Wake, Waker};
+use std::sync::mpsc;
+use std::task::{Context, Waker};
 use std::time::{Duration, Instant};
 use workgate::{Gate, Share};
 
 const HOUR: u64 = 3_600_000_000;
 
-/// Only a wakeup that was lost takes this long.
-const PATIENCE: Duration = Duration::from_secs(30);
-
 fn paused(period_micros: u64) -> Gate {
     let gate = Gate::new().unwrap();
     gate.add_group("team", None, Share { quota_micros: 0, period_micros }).unwrap();
     gate
-}
-
-fn waker(on_wake: impl Fn() + Send + Sync + 'static) -> Waker {
-    struct Calls<F>(F);
-    impl<F: Fn() + Send + Sync + 'static> Wake for Calls<F> {
-        fn wake(self: Arc<Self>) {
-            self.0()
-        }
-    }
-    Waker::from(Arc::new(Calls(on_wake)))
 }
 
 /// Returns a waker, and a channel that gets its wakeups and closes when it's dropped.
