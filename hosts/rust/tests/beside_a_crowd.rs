@@ -2,7 +2,10 @@
 
 mod common;
 
-use common::{in_new_process, start_crowd, Team};
+use common::{in_new_process, put_to_sleep, share, start_crowd, waker, Team, PATIENCE};
+use std::sync::mpsc;
+use std::thread;
+use std::time::{Duration, Instant};
 use workgate::Gate;
 
 #[test]
@@ -28,5 +31,63 @@ fn a_team_is_on_time_beside_a_crowd_that_shares_its_company_and_its_period() {
         let team = Team::new(Some("company"));
         start_crowd(&team.gate, Some("company"), 100_000, 100_000);
         team.check_is_on_time();
+    });
+}
+
+#[derive(Clone, Copy, Debug, PartialEq)]
+enum Place {
+    OtherGate,
+    SameGate,
+    /// They have quota of their own, and both wait for the company that they're under.
+    PausedCompany,
+}
+
+/// Returns how many of a crowd are woken after a lone sleeper's period has started, and before it
+/// is. The crowd's period is 50 ms, and each of its wakes takes 1 ms, so that a few stand for many.
+fn woken_ahead(place: Place, size: usize, period_micros: u64, asked_before: usize) -> usize {
+    let gate = Gate::new().unwrap();
+    let period_start = Instant::now() + Duration::from_micros(period_micros);
+    let crowds_gate = if place == Place::OtherGate { Gate::new().unwrap() } else { gate.clone() };
+    gate.add_group("company", None, share(0, 50_000)).unwrap();
+    let (parent, quota) =
+        if place == Place::PausedCompany { (Some("company"), 1) } else { (None, 0) };
+    crowds_gate.add_group("crowd", parent, share(quota, 50_000)).unwrap();
+    gate.add_group("lone", parent, share(0, period_micros)).unwrap();
+
+    let (sender, wakeups) = mpsc::channel();
+    let start_sleeper = |number| {
+        let is_lone = number == asked_before;
+        let mut sleeper =
+            Box::pin(if is_lone { gate.admit("lone", 1) } else { crowds_gate.admit("crowd", 1) });
+        let sender = sender.clone();
+        let on_wake = move || {
+            _ = sender.send((is_lone, Instant::now()));
+            thread::sleep(Duration::from_millis(1));
+        };
+        put_to_sleep(sleeper.as_mut(), waker(on_wake));
+        sleeper
+    };
+    let _sleepers: Vec<_> = (0..=size).map(start_sleeper).collect();
+
+    let mut ahead = 0;
+    while let (false, time) = wakeups.recv_timeout(PATIENCE).unwrap() {
+        ahead += usize::from(time >= period_start);
+    }
+    ahead
+}
+
+#[test]
+fn a_sleeper_waits_for_at_most_three_of_any_other_groups_crowd() {
+    in_new_process(|| {
+        for place in [Place::OtherGate, Place::SameGate, Place::PausedCompany] {
+            // The lone sleeper's period starts with the crowd's, or while that's being woken.
+            for period_micros in [50_000, 60_000] {
+                for (size, asked_before) in [(30, 0), (30, 30), (1000, 500), (1000, 1000)] {
+                    let ahead = woken_ahead(place, size, period_micros, asked_before);
+                    let case = (place, size, period_micros, asked_before);
+                    assert!(ahead <= 3, "{ahead} were woken ahead of it, in {case:?}");
+                }
+            }
+        }
     });
 }

@@ -2,12 +2,11 @@
 
 mod common;
 
-use common::{waker, PATIENCE};
-use std::future::Future;
+use common::{put_to_sleep, waker, PATIENCE};
 use std::panic;
-use std::pin::{pin, Pin};
+use std::pin::pin;
 use std::sync::mpsc;
-use std::task::{Context, Waker};
+use std::task::Waker;
 use std::time::{Duration, Instant};
 use workgate::{Gate, Share};
 
@@ -23,10 +22,6 @@ fn paused(period_micros: u64) -> Gate {
 fn watched_waker() -> (Waker, mpsc::Receiver<()>) {
     let (sender, wakeups) = mpsc::channel();
     (waker(move || _ = sender.send(())), wakeups)
-}
-
-fn put_to_sleep(sleeper: Pin<&mut impl Future>, waker: Waker) {
-    assert!(sleeper.poll(&mut Context::from_waker(&waker)).is_pending());
 }
 
 #[test]

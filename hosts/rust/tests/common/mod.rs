@@ -3,6 +3,7 @@
 #![allow(dead_code)] // Each test file uses only some of it.
 
 use std::future::Future;
+use std::pin::Pin;
 use std::process::Command;
 use std::sync::{mpsc, Arc, Mutex};
 use std::task::{Context, Wake, Waker};
@@ -25,6 +26,10 @@ pub fn waker(on_wake: impl Fn() + Send + Sync + 'static) -> Waker {
         }
     }
     Waker::from(Arc::new(Calls(on_wake)))
+}
+
+pub fn put_to_sleep(sleeper: Pin<&mut impl Future>, waker: Waker) {
+    assert!(sleeper.poll(&mut Context::from_waker(&waker)).is_pending());
 }
 
 /// An executor with one thread. It polls each task in turn, and then as each is woken, until they
