@@ -10,7 +10,7 @@
 3. However many times a worker has to sleep, it wakes each time at the start of the limiting ancestor's next period, never earlier.
 4. An overrun is charged once, against the next period of the group and of each ancestor.
 5. Removing a group gives nobody any time in the period under way, returns no charge, and leaves every other group's ancestors as they were.
-6. Sleeping workers, however many, hold up no other worker and no admin.
+6. Sleeping workers, however many, hold up no other worker and no admin. However many sleep on one group, another group's sleeper wakes at the start of its period.
 7. A unit that's never reported pays for all the time that it held its permit, and never less than its estimate.
 8. Time spent waiting for admission is charged to nobody.
 9. Unless the parent is paused, each of its periods starts with every reserve whole, less only what that reserve's own units owe.
@@ -18,6 +18,7 @@
 11. Admission doesn't get slower as more siblings have reserves.
 12. A unit gets back no more than its estimate less what it reported, and gets that only once.
 13. Time goes back only to the part that paid, so finishing early never moves time between a reserve and the common part within a period.
+14. Within a group, those who have waited longest are woken first, and only memory limits how many can sleep.
 
 ## Other rules
 - A group has a name that's unique in its gate, and there can be several groups with no parent.
@@ -39,7 +40,8 @@
 - A quota of 0 pauses a group at once, with all its parts, and their debts wait too. Any other quota is refused if it's below the total of the children's reserves, as last set.
 - A unit that's expected to cost 0 waits like any other.
 - A worker asks with its own group and estimate, sleeps for the gate's wait, asks once after each sleep, and is charged once, for the permit that it gets. A unit costs the same whether or not it slept first.
-- No order is promised among sleepers, and no share to a child without a reserve.
+- Groups whose sleepers are due together take turns, starting with the one whose sleeper has waited longest. No order of admission is promised, and no share to a child without a reserve.
+- A group's sleepers that are due within 1 ms of each other count as waiting for the same period, so one may wait that long for an older one. A worker that's held up for longer than that, between asking and falling asleep, loses its place for that period.
 - A sleeper whose group was removed gets an error when it wakes. If a new group has taken that name, the sleeper joins it.
 - A running unit of a removed group can still be reported. Its overrun is charged to the ancestors that remain, and its unused time goes to no one.
 - A permit that's dropped without a report costs the larger of its estimate and the time that it was held, from admission to the drop, in whole microseconds. Dropping is the same as reporting that cost at that moment, so until then only the estimate is charged.

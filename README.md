@@ -35,8 +35,15 @@ A `Gate` also has `set_quota`, `remove_group` and `usable_micros`. Dropping an `
 A permit that's reported costs what was reported. One that's dropped without a report, as when a job times out, panics or returns an error, costs the larger of its estimate and the time since it was admitted. So **a worker that finds nothing to do should report 0**, and not just drop its permit.
 
 - Admitting and reporting a unit that needn't wait took about 0.7 µs, three groups deep. It grows with the depth, and not with the number of siblings that have reserves. Pausing or resuming a group visits each of its children's reserves, which took 20 ms for a million.
-- On an idle machine a sleeper wakes about 0.2 ms after the period starts. Use periods well above that.
-- Only memory limits how many workers can sleep. One thread, which the first sleeper starts, wakes them all. Each sleeper asks again in every period, so a large backlog with a short period keeps your executor busy.
+
+## When sleepers wake
+On an idle machine a sleeper wakes about 0.2 ms after the period starts. Use periods well above that, since a worker that sleeps through a period loses its quota.
+
+Only memory limits how many workers can sleep. Each sleeper asks again in every period, so a large backlog with a short period keeps your executor busy.
+
+**A crowd in one group doesn't delay another.** Groups whose sleepers are due take turns, and wake one each. Within a group, those who have waited longest are woken first, and the last of a crowd waits for the rest.
+
+**A crowd that's spread over very many groups does.** A sleeper may wait for one wake in every other group that's due, in any gate, and each takes about 0.5 µs. So it woke 1 ms late when 1,000 groups were due at the same moment, 6 ms late with 10,000, and 40 ms late with 100,000. Keep a large backlog in a few groups, or give its groups a long period so that this is rare.
 
 ## What finishing early gives back
 When a unit reports less than its estimate, its group and each ancestor get the difference back at once. So a careful estimate only holds time while the unit runs: a team with 30 ms, whose units expect 10 ms and take 2, gets 15 of them in a period. A report of 0 gives back the whole estimate.
@@ -119,6 +126,8 @@ Each call is proved to apply these rules to its own arguments, at the time that 
   - At every step of waits of up to 150 sleeps: that the worker asks with its own group and estimate, sleeps for the gate's wait, and asks once after each sleep. It's charged once, for the permit that it gets, and not at all if it's refused or gives up.
   - That a sleeper doesn't wake early. From a first sleep and from a second, it also has to wake within 10 ms of the period's start in one of up to 20 tries, since a busy machine can make any one late.
   - That 100,000 sleepers stop nobody else and are all admitted, and that a sleeper holds no thread, file or memory mapping of its own.
+  - That a team wakes for every period, usually within 5 ms, beside a million sleepers in one group, and that at most three of a crowd are woken ahead of it.
+  - That siblings take turns, even while a crowd is being woken, and that sleepers in 100,000 gates are all admitted.
   - That a sleeper is woken even if its waker changes, or another's panics, and that those who have waited longest are woken first.
 
 ## What's checked at run time
@@ -139,3 +148,4 @@ The gate trusts what workers report, and can't stop a unit once it's admitted. A
 | tests/reserves.tests | Worked cases of reserves |
 | tests/giving_back.tests | Worked cases of finishing early |
 | test/hosts.sh | Builds the library, and runs the Rust tests and the example |
+| slow/waking.sh | Runs the Rust tests optimized, with the timed ones at full length |

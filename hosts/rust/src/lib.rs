@@ -3,12 +3,15 @@
 //! The rules are in the Stet library. This crate lets threads share its gate, sleeps for as long as
 //! the gate says, and ties each admitted unit to a [`Permit`].
 
+mod queue;
+mod ringer;
 mod sleep;
 #[cfg(test)]
 mod spy;
 #[cfg(test)]
 mod wait_tests;
 
+use sleep::Queues;
 use std::sync::{Arc, Mutex, MutexGuard};
 use std::time::Duration;
 use stet_workgate::{stet, Decision, Ticket};
@@ -28,12 +31,18 @@ pub type Error = stet::Error<Refusal>;
 
 /// A tree of groups and their quotas. A clone refers to the same gate.
 #[derive(Clone, Debug)]
-pub struct Gate(Arc<Mutex<StetGate>>);
+pub struct Gate(Arc<Shared>);
+
+#[derive(Debug)]
+struct Shared {
+    gate: Mutex<StetGate>,
+    queues: Queues,
+}
 
 impl Gate {
     /// Makes a gate with no groups. Every group's periods are counted from this moment.
     pub fn new() -> Result<Gate, Error> {
-        Ok(Gate(Arc::new(Mutex::new(StetGate::new()?))))
+        Ok(Gate(Arc::new(Shared { gate: Mutex::new(StetGate::new()?), queues: Queues::default() })))
     }
 
     /// Adds a group under `parent`, or at the top if that's `None`.
@@ -82,7 +91,7 @@ impl Gate {
                 Decision::Admitted(ticket) => break ticket,
                 Decision::Wait(micros) => {
                     sleeper
-                        .get_or_insert_with(Sleeper::new)
+                        .get_or_insert_with(|| Sleeper::new(&self.0.queues, group))
                         .sleep(Duration::from_micros(micros))
                         .await
                 }
@@ -92,7 +101,7 @@ impl Gate {
     }
 
     fn lock(&self) -> MutexGuard<'_, StetGate> {
-        self.0.lock().expect("nothing panics while it holds the gate's lock")
+        self.0.gate.lock().expect("nothing panics while it holds the gate's lock")
     }
 }
 
@@ -158,14 +167,15 @@ mod tests {
             let (longest, before) = (wait(), Instant::now());
             assert!(sleeper.as_mut().poll(&mut Context::from_waker(&waker)).is_pending());
             let (after, shortest) = (Instant::now(), wait());
-            let time = sleep::alarm_time(&waker).unwrap();
+            let time = gate.0.queues.alarm_time(&waker).unwrap();
             assert!((before + shortest..=after + longest).contains(&time));
         }
     }
 
     #[test]
     fn a_sleep_that_is_already_over_still_yields() {
-        let mut sleeper = Sleeper::new();
+        let queues = Queues::default();
+        let mut sleeper = Sleeper::new(&queues, "team");
         let mut sleep = pin!(sleeper.sleep(Duration::ZERO));
         let mut context = Context::from_waker(Waker::noop());
         assert!(sleep.as_mut().poll(&mut context).is_pending());

@@ -1,113 +1,119 @@
-//! A sleep that runs on any executor. Each sleeper is an entry in one table, and one thread wakes
-//! them all, so that only memory limits how many there can be.
+//! A sleep that runs on any executor. Each sleeper is only an entry in its group's queue, so that
+//! only memory limits how many there can be.
 
+use crate::queue::{Place, Queue};
+use crate::ringer::Alarm;
 use std::collections::BTreeMap;
+use std::fmt;
 use std::future::Future;
-use std::panic::{self, AssertUnwindSafe};
 use std::pin::{pin, Pin};
 use std::sync::atomic::{AtomicU64, Ordering};
-use std::sync::{mpsc, Arc, Mutex, MutexGuard, OnceLock};
+use std::sync::{mpsc, Arc, Mutex, MutexGuard};
 use std::task::{Context, Poll, Wake, Waker};
 use std::time::{Duration, Instant};
-use std::{mem, thread};
 
-#[derive(Clone, Copy, PartialEq, Eq, PartialOrd, Ord)]
-struct Alarm {
-    time: Instant,
-    sleeper_number: u64,
+/// A gate's queues, by the names of their groups. Each is kept for as long as anyone waits on it.
+#[derive(Default)]
+pub struct Queues(Mutex<BTreeMap<String, Waiting>>);
+
+#[derive(Default)]
+struct Waiting {
+    queue: Arc<Queue>,
+    sleepers: usize,
 }
 
-/// Waking or dropping a waker may run any code, even another sleep's, so neither is done while
-/// this lock is held.
-fn alarms() -> MutexGuard<'static, BTreeMap<Alarm, Waker>> {
-    static ALARMS: Mutex<BTreeMap<Alarm, Waker>> = Mutex::new(BTreeMap::new());
-    ALARMS.lock().expect("nothing panics while it holds the alarms' lock")
-}
+impl Queues {
+    fn join(&self, group: &str) -> Arc<Queue> {
+        let mut groups = self.lock();
+        let waiting = groups.entry(group.into()).or_default();
+        waiting.sleepers += 1;
+        waiting.queue.clone()
+    }
 
-/// Returns the thread that rings the alarms, which the first sleeper starts.
-fn ringer() -> &'static thread::Thread {
-    static RINGER: OnceLock<thread::JoinHandle<()>> = OnceLock::new();
-    let start = || thread::Builder::new().name("workgate alarms".into()).spawn(ring_alarms);
-    RINGER.get_or_init(|| start().expect("can't start the thread that wakes sleepers")).thread()
-}
-
-fn ring_alarms() {
-    loop {
-        let mut alarms = alarms();
-        let later = alarms.split_off(&Alarm { time: Instant::now(), sleeper_number: u64::MAX });
-        let due = mem::replace(&mut *alarms, later);
-        let next = alarms.first_key_value().map(|(alarm, _)| alarm.time);
-        drop(alarms);
-
-        if due.is_empty() {
-            match next {
-                Some(time) => thread::park_timeout(time.saturating_duration_since(Instant::now())),
-                None => thread::park(),
-            }
+    fn leave(&self, group: &str) {
+        let mut groups = self.lock();
+        let waiting = groups.get_mut(group).expect("a sleeper joins before it leaves");
+        waiting.sleepers -= 1;
+        if waiting.sleepers == 0 {
+            groups.remove(group);
         }
+    }
 
-        // The alarms for one period differ by how quickly each was set, which favors the worker
-        // that has just been running. So they ring in the order that the waits began.
-        let mut due = Vec::from_iter(due);
-        due.sort_unstable_by_key(|(alarm, _)| alarm.sleeper_number);
-        for (_, waker) in due {
-            // A waker may panic once its executor has shut down. The others still have to be woken.
-            let _ = panic::catch_unwind(AssertUnwindSafe(|| waker.wake()));
-        }
+    fn lock(&self) -> MutexGuard<'_, BTreeMap<String, Waiting>> {
+        self.0.lock().expect("nothing panics while it holds the lock on a gate's queues")
+    }
+
+    /// Returns when `waker` is due to be woken.
+    #[cfg(test)]
+    pub fn alarm_time(&self, waker: &Waker) -> Option<Instant> {
+        self.lock().values().find_map(|waiting| waiting.queue.alarm_time(waker))
+    }
+}
+
+impl fmt::Debug for Queues {
+    fn fmt(&self, formatter: &mut fmt::Formatter<'_>) -> fmt::Result {
+        formatter.debug_struct("Queues").finish_non_exhaustive()
     }
 }
 
 /// One worker's wait, which may take several sleeps. A later one has a higher number.
-pub struct Sleeper {
+pub struct Sleeper<'a> {
     number: u64,
+    queues: &'a Queues,
+    group: &'a str,
+    /// Joining takes time, which would make the first alarm late if it came before that was timed.
+    queue: Option<Arc<Queue>>,
 }
 
-impl Sleeper {
-    pub fn new() -> Sleeper {
+impl<'a> Sleeper<'a> {
+    pub fn new(queues: &'a Queues, group: &'a str) -> Sleeper<'a> {
         static COUNT: AtomicU64 = AtomicU64::new(0);
-        Sleeper { number: COUNT.fetch_add(1, Ordering::Relaxed) }
+        Sleeper { number: COUNT.fetch_add(1, Ordering::Relaxed), queues, group, queue: None }
     }
 
     /// Returns once `length` has passed, and never earlier. However short that is, it yields once,
     /// so that a paused group with a tiny period can't keep its executor's thread.
     pub async fn sleep(&mut self, length: Duration) {
         let alarm = Alarm { time: Instant::now() + length, sleeper_number: self.number };
-        Sleep { alarm, is_set: false }.await
+        let queue = self.queue.get_or_insert_with(|| self.queues.join(self.group));
+        Sleep { queue, alarm, place: None }.await
     }
 }
 
-struct Sleep {
-    alarm: Alarm,
-    is_set: bool,
+impl Drop for Sleeper<'_> {
+    fn drop(&mut self) {
+        if self.queue.is_some() {
+            self.queues.leave(self.group);
+        }
+    }
 }
 
-impl Future for Sleep {
+struct Sleep<'a> {
+    queue: &'a Arc<Queue>,
+    alarm: Alarm,
+    /// This is `None` until the alarm has been set.
+    place: Option<Place>,
+}
+
+impl Future for Sleep<'_> {
     type Output = ();
 
     fn poll(mut self: Pin<&mut Self>, context: &mut Context<'_>) -> Poll<()> {
-        if self.is_set && Instant::now() >= self.alarm.time {
+        let now = Instant::now();
+        if self.place.is_some() && now >= self.alarm.time {
             return Poll::Ready(());
         }
 
-        let (ringer, waker) = (ringer(), context.waker().clone());
-        let mut alarms = alarms();
-        let old_waker = alarms.insert(self.alarm, waker);
-        let is_first = alarms.keys().next() == Some(&self.alarm);
-        drop(alarms);
-        drop(old_waker);
-
-        self.is_set = true;
-        if is_first {
-            ringer.unpark();
-        }
+        self.place = Some(self.queue.set(self.alarm, self.place, context.waker().clone(), now));
         Poll::Pending
     }
 }
 
-impl Drop for Sleep {
+impl Drop for Sleep<'_> {
     fn drop(&mut self) {
-        let waker = alarms().remove(&self.alarm);
-        drop(waker);
+        if let Some(place) = self.place {
+            self.queue.cancel(place);
+        }
     }
 }
 
@@ -130,10 +136,4 @@ pub fn block_on<R>(future: impl Future<Output = R>) -> R {
             Poll::Pending => wakeups.recv().expect("`waker` keeps the channel open"),
         }
     }
-}
-
-/// Returns when `waker` is due to be woken.
-#[cfg(test)]
-pub fn alarm_time(waker: &Waker) -> Option<Instant> {
-    alarms().iter().find(|(_, other)| other.will_wake(waker)).map(|(alarm, _)| alarm.time)
 }

@@ -73,11 +73,11 @@ impl DerefMut for StetGate {
     }
 }
 
-pub struct Sleeper(sleep::Sleeper);
+pub struct Sleeper<'a>(sleep::Sleeper<'a>);
 
-impl Sleeper {
-    pub fn new() -> Sleeper {
-        Sleeper(sleep::Sleeper::new())
+impl<'a> Sleeper<'a> {
+    pub fn new(queues: &'a sleep::Queues, group: &'a str) -> Sleeper<'a> {
+        Sleeper(sleep::Sleeper::new(queues, group))
     }
 
     pub async fn sleep(&mut self, length: Duration) {

@@ -127,7 +127,8 @@ fn each_sleep_of_a_wait_sets_its_alarm_for_its_own_length() {
         fn wake(self: Arc<Self>) {}
     }
     let waker = Waker::from(Arc::new(Ignore));
-    let mut sleeper = sleep::Sleeper::new();
+    let queues = sleep::Queues::default();
+    let mut sleeper = sleep::Sleeper::new(&queues, "team");
 
     // The long sleeps are only begun, so the short ones stand for those that run to their end.
     for number in 0..150 {
@@ -138,6 +139,6 @@ fn each_sleep_of_a_wait_sets_its_alarm_for_its_own_length() {
         let before = Instant::now();
         assert!(long_sleep.as_mut().poll(&mut Context::from_waker(&waker)).is_pending());
         let alarms = before + length..=Instant::now() + length;
-        assert!(alarms.contains(&sleep::alarm_time(&waker).unwrap()), "in sleep {number}");
+        assert!(alarms.contains(&queues.alarm_time(&waker).unwrap()), "in sleep {number}");
     }
 }

@@ -2,8 +2,10 @@
 
 mod common;
 
-use common::{run_tasks, share};
+use common::{in_new_process, put_to_sleep, run_tasks, share, waker, watched_waker, PATIENCE};
 use std::cell::{Cell, RefCell};
+use std::thread;
+use std::time::{Duration, Instant};
 use workgate::Gate;
 
 /// Returns the siblings that ran the first nine units, of which a period only has room for one.
@@ -26,18 +28,27 @@ fn turns_of_siblings() -> String {
     turns.take()
 }
 
-/// On a busy machine, a sleeper may be held up between asking and setting its alarm.
-fn check_that_siblings_take_turns() {
-    let mut seen = Vec::new();
-    while seen.last().is_none_or(|turns| turns != "ddacbdacb") {
-        assert!(seen.len() < 5, "the turns were {seen:?}");
-        seen.push(turns_of_siblings());
-    }
+#[test]
+fn siblings_take_turns() {
+    in_new_process(|| assert_eq!(turns_of_siblings(), "ddacbdacb"));
 }
 
 #[test]
-fn siblings_take_turns() {
-    check_that_siblings_take_turns();
+fn siblings_take_turns_while_a_crowd_is_being_woken() {
+    in_new_process(|| {
+        let gate = Gate::new().unwrap();
+        gate.add_group("crowd", None, share(0, 500_000)).unwrap();
+        let slow_waker = waker(|| {
+            let start = Instant::now();
+            while start.elapsed() < Duration::from_micros(20) {}
+        });
+        let mut crowd: Vec<_> = (0..100_000).map(|_| Box::pin(gate.admit("crowd", 1))).collect();
+        for sleeper in &mut crowd {
+            put_to_sleep(sleeper.as_mut(), slow_waker.clone());
+        }
+        thread::sleep(Duration::from_millis(500));
+        assert_eq!(turns_of_siblings(), "ddacbdacb");
+    });
 }
 
 #[test]
@@ -53,4 +64,25 @@ fn sleepers_in_a_hundred_thousand_gates_are_all_admitted() {
     };
     run_tasks((0..100_000).map(worker), || false);
     assert_eq!(admitted.get(), 200_000);
+}
+
+#[test]
+fn no_wake_is_lost_while_threads_sleep_and_give_up_in_the_same_groups() {
+    let gate = &Gate::new().unwrap();
+    let groups = [("quick", 1), ("middling", 150), ("slow", 400)];
+    for (name, period_micros) in groups {
+        gate.add_group(name, None, share(0, period_micros)).unwrap();
+    }
+
+    let work = |first: usize| {
+        for step in first..first + 1000 {
+            let (waker, wakeups) = watched_waker();
+            let mut sleeper = Box::pin(gate.admit(groups[step % 3].0, 1));
+            put_to_sleep(sleeper.as_mut(), waker);
+            if step % 2 == 0 {
+                wakeups.recv_timeout(PATIENCE).unwrap();
+            }
+        }
+    };
+    thread::scope(|scope| (0..8).for_each(|first| _ = scope.spawn(move || work(first))));
 }

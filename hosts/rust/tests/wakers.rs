@@ -2,11 +2,10 @@
 
 mod common;
 
-use common::{put_to_sleep, waker, PATIENCE};
+use common::{put_to_sleep, waker, watched_waker, PATIENCE};
 use std::panic;
 use std::pin::pin;
 use std::sync::mpsc;
-use std::task::Waker;
 use std::time::{Duration, Instant};
 use workgate::{Gate, Share};
 
@@ -16,12 +15,6 @@ fn paused(period_micros: u64) -> Gate {
     let gate = Gate::new().unwrap();
     gate.add_group("team", None, Share { quota_micros: 0, period_micros }).unwrap();
     gate
-}
-
-/// Returns a waker, and a channel that gets its wakeups and closes when it's dropped.
-fn watched_waker() -> (Waker, mpsc::Receiver<()>) {
-    let (sender, wakeups) = mpsc::channel();
-    (waker(move || _ = sender.send(())), wakeups)
 }
 
 #[test]

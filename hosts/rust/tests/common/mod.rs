@@ -28,6 +28,12 @@ pub fn waker(on_wake: impl Fn() + Send + Sync + 'static) -> Waker {
     Waker::from(Arc::new(Calls(on_wake)))
 }
 
+/// Returns a waker, and a channel that gets its wakeups and closes when it's dropped.
+pub fn watched_waker() -> (Waker, mpsc::Receiver<()>) {
+    let (sender, wakeups) = mpsc::channel();
+    (waker(move || _ = sender.send(())), wakeups)
+}
+
 pub fn put_to_sleep(sleeper: Pin<&mut impl Future>, waker: Waker) {
     assert!(sleeper.poll(&mut Context::from_waker(&waker)).is_pending());
 }

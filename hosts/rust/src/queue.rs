@@ -1,0 +1,179 @@
+//! One group's sleepers, in the order that they're to be woken. Nothing here visits them all, so a
+//! crowd never keeps the lock, or the ringer, for long.
+
+use crate::ringer::{Alarm, Ringer};
+use std::collections::BTreeMap;
+use std::panic::{self, AssertUnwindSafe};
+use std::sync::{Arc, Mutex, MutexGuard};
+use std::task::Waker;
+use std::time::{Duration, Instant};
+
+/// The alarms for one period differ by how quickly each was set, which favors the worker that has
+/// just been running. So those that are this close form a round, and ring in the order that their
+/// waits began.
+const ROUND_WIDTH: Duration = Duration::from_millis(1);
+
+#[derive(Clone, Copy, PartialEq, Eq, PartialOrd, Ord)]
+pub struct Place {
+    /// The time of the first alarm that was set in this round.
+    round: Instant,
+    sleeper_number: u64,
+}
+
+#[derive(Default)]
+pub struct Queue(Mutex<State>);
+
+#[derive(Default)]
+struct State {
+    sleepers: BTreeMap<Place, (Instant, Waker)>,
+    /// The alarm that the ringer was last given. There's one for as long as anyone is asleep.
+    booking: Option<Alarm>,
+}
+
+impl State {
+    fn first_alarm(&self) -> Option<Alarm> {
+        let (place, &(time, _)) = self.sleepers.first_key_value()?;
+        Some(Alarm { time, sleeper_number: place.sleeper_number })
+    }
+
+    fn is_due(&self, now: Instant) -> bool {
+        self.first_alarm().is_some_and(|alarm| alarm.time <= now)
+    }
+
+    /// Nobody joins a round that had begun by `now`, so its sleepers can't be overtaken for ever.
+    fn new_place(&self, Alarm { time, sleeper_number }: Alarm, now: Instant) -> Place {
+        let earliest = time.checked_sub(ROUND_WIDTH).map_or(now, |earliest| earliest.max(now));
+        let next = self.sleepers.range(Place { round: earliest, sleeper_number: 0 }..).next();
+        let round = next.map(|(place, _)| place.round).filter(|&round| round <= time + ROUND_WIDTH);
+        Place { round: round.unwrap_or(time), sleeper_number }
+    }
+}
+
+impl Queue {
+    /// Sets an alarm, or changes its waker if it already has a place. Returns its place.
+    pub fn set(
+        self: &Arc<Self>,
+        alarm: Alarm,
+        place: Option<Place>,
+        waker: Waker,
+        now: Instant,
+    ) -> Place {
+        let ringer = Ringer::get();
+        let mut state = self.lock();
+        let first = state.first_alarm();
+        let place = place.unwrap_or_else(|| state.new_place(alarm, now));
+        let replaced = state.sleepers.insert(place, (alarm.time, waker));
+        if state.first_alarm() != first {
+            self.rebook(state, ringer);
+        } else {
+            drop(state);
+        }
+        drop(replaced);
+        place
+    }
+
+    /// Takes an alarm away, unless it has already rung.
+    pub fn cancel(self: &Arc<Self>, place: Place) {
+        let mut state = self.lock();
+        let first = state.first_alarm();
+        let removed = state.sleepers.remove(&place);
+        if state.first_alarm() != first {
+            self.rebook(state, Ringer::get());
+        } else {
+            drop(state);
+        }
+        drop(removed);
+    }
+
+    /// Wakes the first sleeper, unless the booking that the ringer took has been replaced. Returns
+    /// true if the next is due by `now`, and otherwise makes a new booking for it.
+    pub fn ring_first(
+        self: &Arc<Self>,
+        ringer: &'static Ringer,
+        taken: Alarm,
+        now: Instant,
+    ) -> bool {
+        let mut state = self.lock();
+        if state.booking != Some(taken) {
+            return false;
+        }
+
+        let first = if state.is_due(now) { state.sleepers.pop_first() } else { None };
+        let is_next_due = state.is_due(now);
+        if is_next_due {
+            drop(state);
+        } else {
+            state.booking = None;
+            self.rebook(state, ringer);
+        }
+
+        if let Some((_, (_, waker))) = first {
+            // A waker may panic once its executor has shut down. The others still have to be woken.
+            let _ = panic::catch_unwind(AssertUnwindSafe(|| waker.wake()));
+        }
+        is_next_due
+    }
+
+    /// Replaces the queue's booking with one for its first alarm, if it has any, and unlocks it.
+    fn rebook(self: &Arc<Self>, mut state: MutexGuard<'_, State>, ringer: &'static Ringer) {
+        if let Some(alarm) = state.booking.take() {
+            ringer.cancel(alarm);
+        }
+        let Some(alarm) = state.first_alarm() else { return };
+        state.booking = Some(alarm);
+        let is_earliest = ringer.book(alarm, self.clone());
+        drop(state);
+        if is_earliest {
+            ringer.unpark();
+        }
+    }
+
+    /// Waking or dropping a waker may run any code, even another sleep's, so neither is done while
+    /// this lock is held.
+    fn lock(&self) -> MutexGuard<'_, State> {
+        self.0.lock().expect("nothing panics while it holds a queue's lock")
+    }
+
+    /// Returns when `waker` is due to be woken.
+    #[cfg(test)]
+    pub fn alarm_time(&self, waker: &Waker) -> Option<Instant> {
+        self.lock().sleepers.values().find(|(_, other)| other.will_wake(waker)).map(|entry| entry.0)
+    }
+}
+
+#[cfg(test)]
+mod tests {
+    use super::*;
+
+    /// Sets each sleeper's alarm, given its number, when it asks and when it's due, in microseconds
+    /// from an hour ahead. Returns the order that they would be woken in.
+    fn order_of(alarms: &[(u64, u64, u64)]) -> Vec<u64> {
+        let start = Instant::now() + Duration::from_secs(3600);
+        let at = |micros| start + Duration::from_micros(micros);
+        let queue = Arc::new(Queue::default());
+        for &(sleeper_number, now, time) in alarms {
+            let alarm = Alarm { time: at(time), sleeper_number };
+            queue.set(alarm, None, Waker::noop().clone(), at(now));
+        }
+
+        let places: Vec<_> = queue.lock().sleepers.keys().copied().collect();
+        places.iter().for_each(|&place| queue.cancel(place));
+        assert_eq!(Arc::strong_count(&queue), 1, "the ringer should let go of an empty queue");
+        places.iter().map(|place| place.sleeper_number).collect()
+    }
+
+    #[test]
+    fn alarms_for_one_period_ring_in_the_order_that_the_waits_began() {
+        assert_eq!(order_of(&[(2, 0, 50_400), (3, 1, 50_000), (1, 2, 50_900)]), [1, 2, 3]);
+    }
+
+    #[test]
+    fn an_earlier_period_is_not_kept_waiting_for_a_later_one() {
+        assert_eq!(order_of(&[(1, 0, 52_000), (3, 1, 50_000), (2, 2, 54_000)]), [3, 1, 2]);
+    }
+
+    #[test]
+    fn a_sleeper_that_sleeps_again_goes_behind_those_still_to_be_woken() {
+        assert_eq!(order_of(&[(2, 0, 200), (1, 210, 400)]), [2, 1]);
+    }
+}
