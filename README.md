@@ -45,6 +45,10 @@ Only memory limits how many workers can sleep. Each sleeper asks again in every 
 
 **A crowd that's spread over very many groups does.** A sleeper may wait for one wake in every other group that's due, in any gate, and each takes about 0.5 µs. So it woke 1 ms late when 1,000 groups were due at the same moment, 6 ms late with 10,000, and 40 ms late with 100,000. Keep a large backlog in a few groups, or give its groups a long period so that this is rare.
 
+**It doesn't matter who slept before.** Sleepers are woken by a thread with their own priority and cores. The first sleeper with each such setting starts one, which lasts as long as the process. If a group's sleepers differ, the highest priority among them wakes them all.
+
+**On a busy machine, use each gate from threads that all have the same priority and cores.** The system can stop a background thread while it holds a lock, and nothing makes it resume sooner. Everyone in that gate then waits for it, and so may other gates' sleepers if it shares a group with a normal worker. That's rare unless its units are tiny: beside 16 spinning threads, a worker at nice 19 with empty units cost a team 30 of 100 periods in its own gate, and none in another. Outside Linux one thread wakes everybody, so there the rule is for the whole process.
+
 ## What finishing early gives back
 When a unit reports less than its estimate, its group and each ancestor get the difference back at once. So a careful estimate only holds time while the unit runs: a team with 30 ms, whose units expect 10 ms and take 2, gets 15 of them in a period. A report of 0 gives back the whole estimate.
 
@@ -127,11 +131,12 @@ Each call is proved to apply these rules to its own arguments, at the time that 
   - That a sleeper doesn't wake early. From a first sleep and from a second, it also has to wake within 10 ms of the period's start in one of up to 20 tries, since a busy machine can make any one late.
   - That 100,000 sleepers stop nobody else and are all admitted, and that a sleeper holds no thread, file or memory mapping of its own.
   - That a team wakes for every period, usually within 5 ms, beside a million sleepers in one group, and that at most three of a crowd are woken ahead of it.
+  - On Linux, that a team wakes for every period on a busy machine after a worker at nice 19 slept first, and that the thread that wakes it takes on no earlier sleeper's niceness, policy, cores or timer slack.
   - That siblings take turns, even while a crowd is being woken, and that sleepers in 100,000 gates are all admitted.
   - That a sleeper is woken even if its waker changes, or another's panics, and that those who have waited longest are woken first.
 
 ## What's checked at run time
-An argument that's out of range is refused. Overflow of a group's totals, and a monotonic clock that goes back past the gate's making, would abort the call and may close the gate, as may running out of memory. Overflow would take 2^63 of the largest reports. A report would abort too if it took a period's admissions below 0, which only a bug could cause. If the system refuses the thread that wakes sleepers, `admit` panics.
+An argument that's out of range is refused. Overflow of a group's totals, and a monotonic clock that goes back past the gate's making, would abort the call and may close the gate, as may running out of memory. Overflow would take 2^63 of the largest reports. A report would abort too if it took a period's admissions below 0, which only a bug could cause. If the system refuses a thread that wakes sleepers, `admit` panics.
 
 The gate trusts what workers report, and can't stop a unit once it's admitted. A permit that's never reported or dropped, because its job hangs or leaks it, has only paid its estimate.
 

@@ -5,6 +5,7 @@
 
 mod queue;
 mod ringer;
+mod scheduling;
 mod sleep;
 #[cfg(test)]
 mod spy;
@@ -81,7 +82,8 @@ impl Gate {
     /// It runs on any executor. Dropping the future gives up the wait, and charges nothing.
     ///
     /// # Panics
-    /// The first call that sleeps starts a thread, and panics if the system refuses it one.
+    /// The first call that sleeps at each priority, or on each set of cores, starts a thread, and
+    /// panics if the system refuses it one.
     pub async fn admit(&self, group: &str, expected_micros: u64) -> Result<Permit, Error> {
         let mut sleeper = None;
         let ticket = loop {

@@ -4,6 +4,7 @@
 use crate::ringer::{Alarm, Ringer};
 use std::collections::BTreeMap;
 use std::panic::{self, AssertUnwindSafe};
+use std::ptr;
 use std::sync::{Arc, Mutex, MutexGuard};
 use std::task::Waker;
 use std::time::{Duration, Instant};
@@ -26,8 +27,9 @@ pub struct Queue(Mutex<State>);
 #[derive(Default)]
 struct State {
     sleepers: BTreeMap<Place, (Instant, Waker)>,
-    /// The alarm that the ringer was last given. There's one for as long as anyone is asleep.
-    booking: Option<Alarm>,
+    /// The queue's ringer, and the alarm that it was last given, for as long as anyone is asleep.
+    /// To keep their order they all have the same one, which is the promptest of their own.
+    booking: Option<(&'static Ringer, Alarm)>,
 }
 
 impl State {
@@ -58,15 +60,14 @@ impl Queue {
         waker: Waker,
         now: Instant,
     ) -> Place {
-        let ringer = Ringer::get();
+        let own = Ringer::for_this_thread(now);
         let mut state = self.lock();
         let first = state.first_alarm();
         let place = place.unwrap_or_else(|| state.new_place(alarm, now));
         let replaced = state.sleepers.insert(place, (alarm.time, waker));
-        if state.first_alarm() != first {
-            self.rebook(state, ringer);
-        } else {
-            drop(state);
+        match state.booking {
+            Some((ringer, _)) if !own.is_prompter_than(ringer) => self.follow(state, first),
+            _ => self.rebook(state, own),
         }
         drop(replaced);
         place
@@ -77,11 +78,7 @@ impl Queue {
         let mut state = self.lock();
         let first = state.first_alarm();
         let removed = state.sleepers.remove(&place);
-        if state.first_alarm() != first {
-            self.rebook(state, Ringer::get());
-        } else {
-            drop(state);
-        }
+        self.follow(state, first);
         drop(removed);
     }
 
@@ -94,7 +91,7 @@ impl Queue {
         now: Instant,
     ) -> bool {
         let mut state = self.lock();
-        if state.booking != Some(taken) {
+        if !state.booking.is_some_and(|(its, alarm)| ptr::eq(its, ringer) && alarm == taken) {
             return false;
         }
 
@@ -114,13 +111,20 @@ impl Queue {
         is_next_due
     }
 
+    /// Moves the queue's booking if its first alarm is no longer `first`, and unlocks it.
+    fn follow(self: &Arc<Self>, state: MutexGuard<'_, State>, first: Option<Alarm>) {
+        if let Some((ringer, _)) = state.booking.filter(|_| state.first_alarm() != first) {
+            self.rebook(state, ringer);
+        }
+    }
+
     /// Replaces the queue's booking with one for its first alarm, if it has any, and unlocks it.
     fn rebook(self: &Arc<Self>, mut state: MutexGuard<'_, State>, ringer: &'static Ringer) {
-        if let Some(alarm) = state.booking.take() {
-            ringer.cancel(alarm);
+        if let Some((booked, alarm)) = state.booking.take() {
+            booked.cancel(alarm);
         }
         let Some(alarm) = state.first_alarm() else { return };
-        state.booking = Some(alarm);
+        state.booking = Some((ringer, alarm));
         let is_earliest = ringer.book(alarm, self.clone());
         drop(state);
         if is_earliest {

@@ -1,12 +1,18 @@
-//! The thread that wakes sleepers. It only knows of each queue's first alarm. The queues that are
-//! due take turns to wake one sleeper each, so that a crowd holds up no other group.
+//! The threads that wake sleepers. There's one for each way that sleepers' own threads are
+//! scheduled, so that nobody waits for a thread, or for a lock's holder, of a lower priority.
+//!
+//! A ringer only knows of each queue's first alarm. The queues that are due take turns to wake one
+//! sleeper each, so that a crowd holds up no other group.
 
 use crate::queue::Queue;
+use crate::scheduling::{self, Scheduling};
+use std::cell::Cell;
 use std::collections::{BTreeMap, VecDeque};
-use std::mem;
+use std::sync::atomic::{AtomicPtr, Ordering};
 use std::sync::{Arc, Mutex, MutexGuard, OnceLock};
 use std::thread::{self, Thread};
 use std::time::{Duration, Instant};
+use std::{iter, mem, ptr};
 
 /// Siblings' alarms for one period are a little apart, and have to be taken together if the one
 /// that has waited longest is to go first. A ringer that was parked comes late enough for that, and
@@ -20,17 +26,56 @@ pub struct Alarm {
 }
 
 pub struct Ringer {
+    scheduling: Scheduling,
     bookings: Mutex<BTreeMap<Alarm, Arc<Queue>>>,
     thread: OnceLock<Thread>,
+    older: Option<&'static Ringer>,
 }
 
+/// The head of a list of ringers, none of which is ever freed. It has no lock, since threads of
+/// every priority read it.
+static NEWEST: AtomicPtr<Ringer> = AtomicPtr::new(ptr::null_mut());
+
+thread_local! {
+    /// This thread's ringer, and when to look it up again. Asking the system how a thread is
+    /// scheduled costs as much as the rest of a sleep, so a crowd's executor seldom does.
+    static RECENT: Cell<Option<(&'static Ringer, Instant)>> = const { Cell::new(None) };
+}
+
+const TIME_TO_REMEMBER: Duration = Duration::from_micros(100);
+
 impl Ringer {
-    /// Returns the ringer, whose thread the first sleeper starts.
-    pub fn get() -> &'static Ringer {
-        static RINGER: Ringer =
-            Ringer { bookings: Mutex::new(BTreeMap::new()), thread: OnceLock::new() };
-        RINGER.thread.get_or_init(|| RINGER.start());
-        &RINGER
+    /// Returns the ringer that's scheduled as the calling thread is, and starts it if need be.
+    pub fn for_this_thread(now: Instant) -> &'static Ringer {
+        if let Some((ringer, _)) = RECENT.get().filter(|&(_, expiry)| now < expiry) {
+            return ringer;
+        }
+
+        let ringer = Ringer::find_or_add(Scheduling::of_this_thread());
+        ringer.thread.get_or_init(|| ringer.start());
+        RECENT.set(Some((ringer, now + TIME_TO_REMEMBER)));
+        ringer
+    }
+
+    fn find_or_add(scheduling: Scheduling) -> &'static Ringer {
+        loop {
+            let head = NEWEST.load(Ordering::Acquire);
+            // SAFETY: it's null, or a ringer that's never freed.
+            let older = unsafe { head.as_ref() };
+            let mut ringers = iter::successors(older, |ringer| ringer.older);
+            if let Some(ringer) = ringers.find(|ringer| ringer.scheduling == scheduling) {
+                return ringer;
+            }
+
+            // If another thread adds one first, this is leaked. It has no thread yet.
+            let (bookings, thread) = Default::default();
+            let new = Box::into_raw(Box::new(Ringer { scheduling, bookings, thread, older }));
+            let _ = NEWEST.compare_exchange(head, new, Ordering::AcqRel, Ordering::Relaxed);
+        }
+    }
+
+    pub fn is_prompter_than(&self, other: &Ringer) -> bool {
+        !ptr::eq(self, other) && self.scheduling.promptness() > other.scheduling.promptness()
     }
 
     /// Gives a queue a turn at the alarm's time. Returns true if that's the earliest booking, and
@@ -55,6 +100,7 @@ impl Ringer {
     }
 
     fn run(&'static self) {
+        scheduling::reset_timer_slack();
         let mut turns = VecDeque::new();
         loop {
             let next = self.bookings().keys().next().map(|alarm| alarm.time);
