@@ -4,9 +4,12 @@
 
 mod common;
 
-use common::{in_new_process, Team};
+use common::{in_new_process, put_to_sleep, share, start_crowd, Team};
 use std::ffi::{c_int, c_uint};
 use std::panic::{self, AssertUnwindSafe};
+use std::pin::pin;
+use std::task::Waker;
+use workgate::{block_on, Gate};
 
 extern "C" {
     fn fork() -> c_int;
@@ -43,5 +46,45 @@ fn a_sleeper_wakes_in_a_child_whose_parent_had_slept_and_the_parent_carries_on()
         check_two_units(&team);
         in_child(|| check_two_units(&Team::new(None)));
         team.check_is_on_time();
+    });
+}
+
+/// Sleeps on a new gate, through a few periods of 1 ms.
+fn sleep_briefly() {
+    let gate = Gate::new().unwrap();
+    gate.add_group("team", None, share(1, 1000)).unwrap();
+    for _ in 0..2 {
+        block_on(gate.admit("team", 3)).unwrap().report(3).unwrap();
+    }
+}
+
+#[test]
+fn a_sleeper_wakes_in_each_generation_whatever_was_going_on_at_the_fork() {
+    let check_descendants = || {
+        in_child(|| {
+            sleep_briefly();
+            in_child(sleep_briefly);
+            sleep_briefly();
+        });
+        in_child(|| in_child(sleep_briefly));
+    };
+    in_new_process(|| {
+        // Nobody has slept yet.
+        check_descendants();
+
+        // The forking thread has a sleeper of its own.
+        let gate = Gate::new().unwrap();
+        gate.add_group("paused", None, share(0, 3_600_000_000)).unwrap();
+        let mut sleeper = pin!(gate.admit("paused", 1));
+        put_to_sleep(sleeper.as_mut(), Waker::noop().clone());
+        check_descendants();
+
+        // Other threads are always sleeping and waking, so many of these forks find a lock held.
+        start_crowd(&gate, None, 1, 10);
+        start_crowd(&Gate::new().unwrap(), None, 100, 1000);
+        for _ in 0..30 {
+            put_to_sleep(sleeper.as_mut(), Waker::noop().clone());
+            check_descendants();
+        }
     });
 }
