@@ -20,6 +20,7 @@
 13. Time goes back only to the part that paid, so finishing early never moves time between a reserve and the common part within a period.
 14. Within a group, those who have waited longest are woken first, and only memory limits how many can sleep.
 15. How promptly a worker wakes doesn't depend on who slept before it. README.md gives the one case that the system leaves.
+16. A gate that's made in a forked child works as it does anywhere else, and a fork changes nothing for the parent.
 
 ## Other rules
 - A group has a name that's unique in its gate, and there can be several groups with no parent.

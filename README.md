@@ -49,6 +49,8 @@ Only memory limits how many workers can sleep. Each sleeper asks again in every 
 
 **On a busy machine, use each gate from threads that all have the same priority and cores.** The system can stop a background thread while it holds a lock, and nothing makes it resume sooner. Everyone in that gate then waits for it, and so may other gates' sleepers if it shares a group with a normal worker. That's rare unless its units are tiny: beside 16 spinning threads, a worker at nice 19 with empty units cost a team 30 of 100 periods in its own gate, and none in another. Outside Linux one thread wakes everybody, so there the rule is for the whole process.
 
+**After a fork, make a new gate in the child.** One that was made before the fork may hang there, and so may its sleepers and permits, even as they're dropped. The parent carries on as before.
+
 ## What finishing early gives back
 When a unit reports less than its estimate, its group and each ancestor get the difference back at once. So a careful estimate only holds time while the unit runs: a team with 30 ms, whose units expect 10 ms and take 2, gets 15 of them in a period. A report of 0 gives back the whole estimate.
 
@@ -132,6 +134,7 @@ Each call is proved to apply these rules to its own arguments, at the time that 
   - That 100,000 sleepers stop nobody else and are all admitted, and that a sleeper holds no thread, file or memory mapping of its own.
   - That a team wakes for every period, usually within 5 ms, beside a million sleepers in one group, and that at most three of a crowd are woken ahead of it.
   - On Linux, that a team wakes for every period on a busy machine after a worker at nice 19 slept first, and that the thread that wakes it takes on no earlier sleeper's niceness, policy, cores or timer slack.
+  - That a new gate works in a forked child or grandchild, even if other threads were sleeping and waking at the fork.
   - That siblings take turns, even while a crowd is being woken, and that sleepers in 100,000 gates are all admitted.
   - That a sleeper is woken even if its waker changes, or another's panics, and that those who have waited longest are woken first.
 

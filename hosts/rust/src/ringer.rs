@@ -33,7 +33,7 @@ pub struct Ringer {
 }
 
 /// The head of a list of ringers, none of which is ever freed. It has no lock, since threads of
-/// every priority read it.
+/// every priority read it, and a fork could catch one held.
 static NEWEST: AtomicPtr<Ringer> = AtomicPtr::new(ptr::null_mut());
 
 thread_local! {
@@ -43,6 +43,24 @@ thread_local! {
 }
 
 const TIME_TO_REMEMBER: Duration = Duration::from_micros(100);
+
+/// A forked child has none of its parent's ringer threads, and may find their locks held. So it
+/// starts with no ringers. Calling this more than once does no harm.
+#[cfg(unix)]
+fn forget_ringers_in_forks() {
+    extern "C" fn forget() {
+        NEWEST.store(ptr::null_mut(), Ordering::Release);
+        RECENT.set(None);
+    }
+
+    type Hook = Option<extern "C" fn()>;
+    extern "C" {
+        fn pthread_atfork(before: Hook, in_parent: Hook, in_child: Hook) -> std::ffi::c_int;
+    }
+    // SAFETY: `forget` takes no lock and allocates nothing, so it can run in a new child.
+    let error = unsafe { pthread_atfork(None, None, Some(forget)) };
+    assert_eq!(error, 0, "there's no memory to watch for forks");
+}
 
 impl Ringer {
     /// Returns the ringer that's scheduled as the calling thread is, and starts it if need be.
@@ -66,6 +84,9 @@ impl Ringer {
             if let Some(ringer) = ringers.find(|ringer| ringer.scheduling == scheduling) {
                 return ringer;
             }
+
+            #[cfg(unix)]
+            forget_ringers_in_forks();
 
             // If another thread adds one first, this is leaked. It has no thread yet.
             let (bookings, thread) = Default::default();
