@@ -56,6 +56,6 @@
 - A reserve pays off debt at its size for the period, even if it has been lowered since and its paused parent is resumed with a quota below that size.
 - At each ancestor, one part pays for the whole unit: the reserve of the child that the unit comes through, if it has time left, and otherwise the common part. A group's own workers use its common part.
 - A report or a dropped permit is settled with the part that paid.
-- A sibling's oversized unit can cut a reserve short in the period that admits it, but never in a later one. What that unit gives back in the same period restores the reserve. A group's own quota, and the ancestors above its parent, still limit it.
+- Every unit that crosses a sibling's reserve or the common part can cut a reserve short in the period that admits it, but never in a later one, and those amounts add up. What such a unit gives back in the same period restores the reserve. A group's own quota, and the ancestors above its parent, still limit it.
 - A reserve ends when the parent's next period starts, even a paused one, if it was last set to 0 or its group was removed. Its time and whatever it owes then pass to the common part. So do later reports of its units, even if the group has a new reserve by then: from then on, the common part counts as the part that paid.
 - Until it ends, a removed group's reserve is open to nobody, even a new group of that name. It still pays off its own debt if the parent is resumed.

@@ -79,11 +79,17 @@ A raise that would take the reserves past the parent's quota is refused, and so 
 **The common part's debt waits for as long as reserves take the whole quota.** Nothing is left for it to pay with, so it's still owed when the common part next has time, however much later that is.
 
 **What can still cut a reserve short:**
-- **An oversized unit** of a sibling, or of the parent's own workers, in the period that admits it. If big is admitted a unit that expects 45 ms, company has at most 5 ms left in that period, for anyone, until that unit reports less. That unit doesn't affect later periods, but one that finishes early leaves no debt, so big can do the same in every period. To limit this, keep estimates small beside the reserve.
+- **Every sibling's crossing unit,** however small or exact, and those of the parent's own workers. See below.
 - **The team's own debt,** from its overruns, its dropped permits, and its units that crossed the reserve.
 - **The team's own quota,** and that of any group between it and the worker.
 - **The ancestors above its parent.** A reserve only protects a team from its siblings, so give the parent a reserve too if it has busy siblings of its own.
 - **An admin** who pauses the parent, or lowers its quota partway through a period.
+
+**How much crossing units can take.** In each period, one unit can cross each sibling's reserve, and one more the common part. Each can go past by almost its whole estimate, and all of that counts against the parent's quota. So together they can take up to **the sum of the largest estimates, one for each sibling with a reserve and one for the common part**, and that can be the whole reserve.
+- One large unit is enough. If big is admitted a unit that expects 45 ms, company has at most 5 ms left in that period, for anyone, until that unit reports less.
+- So are many small ones. Say 21 teams each reserve 20 ms, which is all of the company's quota, and 20 of them run exact units of 3 ms. Each of those gets to 21 ms, which leaves nothing for the last team if it asks after them. On real threads it averaged 9 ms a period.
+
+A crossing unit takes nothing from the reserve in later periods, but new ones can cross in each. So it's the sum that has to be small beside the reserve, and not each estimate. More common time doesn't help, since busy siblings use that too. What does help is to raise the parent's quota by the sum, and reserve that for a child that has no workers.
 
 ## What's proved
 These hold for any tree of groups, at any time. A group's *chain* is itself and its ancestors. Its quota is split into *parts*: each child's reserve, and the common part, which is all the rest.
@@ -123,6 +129,7 @@ Each call is proved to apply these rules to its own arguments, at the time that 
 - That pausing and resuming a parent never charges the debt of a removed child's reserve twice.
 - That a new group starts with no reserve, even if it takes a removed one's name.
 - That a team with one worker gets its whole reserve beside 32 workers that overrun, and that admission is no slower beside 100,000 reserves, within a factor of 5 that allows for a busy machine.
+- How much of a reserve its siblings' crossing units can take together, and that an idle child's reserve makes up for it.
 - Long runs of calls on the gate, which are compared with a slow model, and that neither wrong estimates nor long units that fail get a team more than its share over time.
 - That workers with careful estimates share their whole quota, and that what they give back wakes no sleeper.
 - The Rust crate, on real threads and the real clock:

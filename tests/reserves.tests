@@ -334,3 +334,71 @@ test "a team with one worker keeps its reserve beside 32 workers that overrun"
     expect periods[1..].sum(admitted => admitted.size) == 30
   })
 }
+
+// Runs exact units until the group is told to wait, and returns the time that they took.
+fn run_until_spent(edit gate: Gate, name: Str, expected: Micros) -> Micros {
+  var taken: Micros = 0
+  while gate.try_admit(name, expected) is :admitted(ticket) {
+    gate.report(ticket, expected)
+    taken += expected
+  }
+
+  taken
+}
+
+fn add_team(edit gate: Gate, name: Str, reserve: Micros) {
+  gate.add_group(name, "company", per_half_second(1_000_000))
+  gate.set_reserve(name, reserve)
+}
+
+// Returns what a team with a reserve of 20 ms gets in three periods, if it asks after 20 siblings
+// with the same reserve. An idle child reserves `spare`, and there's no common part.
+fn taken_after_siblings(siblings_unit: Micros, spare: Micros) -> List<Micros> {
+  var gate = Gate()
+  gate.add_group("company", none, per_half_second(420_000 + spare))
+  for team in 0..=20 { add_team(edit gate, "{team}", 20_000) }
+  add_team(edit gate, "spare", spare)
+  List.filled_by(3, _ => {
+    next_period()
+    for team in 1..=20 { _ = run_until_spent(edit gate, "{team}", siblings_unit) }
+    run_until_spent(edit gate, "0", 2000)
+  })
+}
+
+test "many siblings' small crossing units can together take a whole reserve" {
+  expect taken_after_siblings(3000, 0) == [0, 0, 20_000]
+}
+
+test "a reserve stays whole if its siblings' units fit theirs, or an idle child keeps room" {
+  expect taken_after_siblings(2000, 0) == [20_000, 20_000, 20_000]
+  expect taken_after_siblings(3000, 60_000) == [20_000, 20_000, 20_000]
+}
+
+type PartSize = u64 where it <= 30
+type Estimate = u64 where 1 <= it <= 10
+data Sibling { reserve: PartSize, estimate: Estimate }
+
+test "crossing units take at most one estimate for each other part, less any spare reserve" (
+  siblings: [Sibling; 5],
+  common: PartSize,
+  spare: PartSize,
+) {
+  var gate = Gate()
+  quota = 60 + siblings.sum(sibling => Int(sibling.reserve)) + Int(common) + Int(spare)
+  gate.add_group("company", none, per_half_second(u64(quota)))
+  add_team(edit gate, "small", 60)
+  add_team(edit gate, "spare", spare)
+  var past_parts = 0, past_common = 0
+  for at, sibling in siblings {
+    add_team(edit gate, "{at}", sibling.reserve)
+    if sibling.reserve > 0 { past_parts += Int(sibling.estimate) - 1 }
+    if common > 0 { past_common = max(past_common, Int(sibling.estimate) - 1) }
+  }
+
+  for _ in 0..4 {
+    next_period()
+    for at, sibling in siblings { _ = run_until_spent(edit gate, "{at}", sibling.estimate) }
+    lost = 60 - Int(gate.usable_micros("small"))
+    expect lost <= max(past_parts + past_common - Int(spare), 0)
+  }
+}
