@@ -52,12 +52,26 @@ Only memory limits how many workers can sleep. Each sleeper asks again in every 
 **After a fork, make a new gate in the child.** One that was made before the fork may hang there, and so may its sleepers and permits, even as they're dropped. The parent carries on as before.
 
 ## What finishing early gives back
-When a unit reports less than its estimate, its group and each ancestor get the difference back at once. So a careful estimate only holds time while the unit runs: a team with 30 ms, whose units expect 10 ms and take 2, gets 15 of them in a period. A report of 0 gives back the whole estimate.
+When a unit reports less than its estimate, its group and each ancestor get the difference back at once. So a careful estimate only holds time while the unit runs. A report of 0 gives back the whole estimate.
 
 - The time goes back to the part that paid, whether that's a reserve or the common part, and clears that part's debt first. It never comes off an overrun that's reported in the same period.
 - The next worker to ask can use it. A worker that's already asleep sleeps on until the next period, and what nobody has used by then is lost.
 - A unit that's reported in a later period than the one that admitted it still clears debt, and frees the time that debt took from the period under way. It never lets that period admit more than its quota.
 - A dropped permit gives nothing back, and neither does a unit whose group has been removed.
+
+**That time is only used if someone asks after the report, in the same period.** A team with 30 ms, whose units expect 10 ms and take 2, gets 15 of them in a period if each worker asks again as soon as it has reported. With one task for each job of a backlog it gets 3, because the rest all ask while those three run, and go back to sleep.
+
+So start a few workers that last, and have each take its jobs from a shared queue:
+
+```rust
+while let Some(job) = jobs.next() {
+    let permit = gate.admit("search", 10_000).await?;
+    let took_micros = job.run().await;
+    permit.report(took_micros)?;
+}
+```
+
+If each job has to be its own task, have it take one of a few places in a semaphore before it asks, and keep that until it has reported. Three workers or places are enough here, since the quota only admits three estimates at once. If units outlast a period, only closer estimates help.
 
 ## Protecting a small team
 A quota is only a ceiling, so a team with many workers can use up its company's time before a sibling asks. A reserve keeps part of each of the parent's periods for one child:
@@ -131,7 +145,7 @@ Each call is proved to apply these rules to its own arguments, at the time that 
 - That a team with one worker gets its whole reserve beside 32 workers that overrun, and that admission is no slower beside 100,000 reserves, within a factor of 5 that allows for a busy machine.
 - How much of a reserve its siblings' crossing units can take together, and that an idle child's reserve makes up for it.
 - Long runs of calls on the gate, which are compared with a slow model, and that neither wrong estimates nor long units that fail get a team more than its share over time.
-- That workers with careful estimates share their whole quota, and that what they give back wakes no sleeper.
+- That workers with careful estimates share their whole quota if they ask again after each report, that a task for each job doesn't, and that what's given back wakes no sleeper.
 - The Rust crate, on real threads and the real clock:
   - Its locking, and that a sleeper holds nobody up.
   - That a permit costs exactly what was reported, and that dropping one, even in a panic, has the gate abandon its unit. That's so whether or not the worker slept first.

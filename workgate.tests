@@ -204,3 +204,26 @@ test "workers with careful estimates share their whole quota, and no more" {
     expect [0, 1].map(number => all.count(period => period == number)) == [15, 15]
   })
 }
+
+// Returns how many of a backlog of 60 jobs are admitted in each of the first two periods, if this
+// many workers share them. Each job expects 10 ms and takes 2.
+fn jobs_admitted(workers: Size) -> List<Int> {
+  periods = tasks.map_index(workers, _ => List.filled_by(60 / workers, _ => {
+    ticket = admit("search", 10_000)
+    period = elapsed() / 100ms
+    _ = tasks.sleep(2ms)
+    SharedGate.report(ticket, 2000)
+    period
+  }))
+
+  all = periods.flat_map(admitted => admitted)
+  [0, 1].map(number => all.count(period => period == number))
+}
+
+test "with a task for each job, everyone who could use what's given back is asleep" {
+  expect jobs_admitted(60) == [3, 3]
+}
+
+test "workers that ask again after each report use what's given back" {
+  expect jobs_admitted(each(1, 2, 4)) == [15, 15]
+}
