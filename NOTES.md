@@ -1,8 +1,7 @@
 # Notes
 
 ## Open questions
-- Should a late report, of a unit that an earlier period admitted, make room for more than the quota in the period under way? For now it doesn't. The ticket takes every difference off this period's admissions, but that estimate was never among them, so permits that were held over would let one period admit many times its quota. That breaks rule 2, which outranks the ticket.
-- Should a removed group's unit give time back to its ancestors? For now it doesn't. The ticket makes no exception for it, but SPEC.md and rule 5 say that a removed group's charges are returned to no one.
+None.
 
 ## Rules that must always hold
 1. A group's usable time is the smallest remaining quota among itself and its ancestors, and a worker is admitted at once exactly when that's above zero. A remaining quota is what's left of the parts that could pay for the unit, added together, but never more than the whole quota less the expected costs admitted against it in this period. A unit that this period admitted counts there, and in rule 2, as its estimate less what it has given back.
@@ -31,7 +30,7 @@
 - The part of a crossing unit that's past the quota is carried on as debt, less what's given back in that period.
 - A unit that reports less than its estimate gives the difference back at once, at its group and each ancestor. It comes off what the part that paid has been charged in the period under way, debt first, and never takes that below 0. A report of 0 gives back the whole estimate, and a dropped permit gives nothing back.
 - The difference also comes off the period's admissions, if this period admitted the unit. Each group in the chain goes by its own periods.
-- A late report leaves the period's admissions as they are, and no part ever has more left than its size less what it has admitted in the period. So a late report clears debt, and frees time that went to earlier periods' debts, but no more.
+- A late report, of a unit that an earlier period admitted, leaves the period's admissions as they are, and no part ever has more left than its size less what it has admitted in the period. So a late report clears debt, and frees time that went to earlier periods' debts, but makes no room for more than the quota.
 - Time that's given back never comes off an overrun that's reported in the same period, and is lost if nobody uses it before the period ends. It goes to the next worker to ask, and wakes no sleeper.
 - Each part of a group's quota has its own debt and overruns, and the rules here for a group's apply to each part. The time that any unit gives back to a part may pay off that part's debt.
 - If several groups in a chain are spent, the limiting one is the one whose next period starts last.
@@ -45,7 +44,7 @@
 - Groups whose sleepers are due together take turns, starting with the one whose sleeper has waited longest. No order of admission is promised, and no share to a child without a reserve.
 - A group's sleepers that are due within 1 ms of each other count as waiting for the same period, so one may wait that long for an older one. A worker that's held up for longer than that, between asking and falling asleep, loses its place for that period.
 - A sleeper whose group was removed gets an error when it wakes. If a new group has taken that name, the sleeper joins it.
-- A running unit of a removed group can still be reported. Its overrun is charged to the ancestors that remain, and its unused time goes to no one.
+- A running unit of a removed group can still be reported. Its overrun is charged to the ancestors that remain, and it gives nothing back, to them or to anyone.
 - A permit that's dropped without a report costs the larger of its estimate and the time that it was held, from admission to the drop, in whole microseconds. Dropping is the same as reporting that cost at that moment, so until then only the estimate is charged.
 - A permit that's reported costs what was reported, however long it was held.
 - A group's reserve is in microseconds per period of its parent. It starts as 0, which means none, and reads back as it was last set. A change applies from the parent's next period.
