@@ -47,7 +47,7 @@ Only memory limits how many workers can sleep. Each sleeper asks again in every 
 
 **It doesn't matter who slept before.** Sleepers are woken by a thread with their own priority and cores. The first sleeper with each such setting starts one, which lasts as long as the process. If a group's sleepers differ, the highest priority among them wakes them all.
 
-**On a busy machine, use each gate from threads that all have the same priority and cores.** The system can stop a background thread while it holds a lock, and nothing makes it resume sooner. Everyone in that gate then waits for it, and so may other gates' sleepers if it shares a group with a normal worker. That's rare unless its units are tiny: beside 16 spinning threads, a worker at nice 19 with empty units cost a team 30 of 100 periods in its own gate, and none in another. Outside Linux one thread wakes everybody, so there the rule is for the whole process.
+**On a busy machine, use each gate from threads that all have the same priority and cores.** The system can stop a background thread while it holds a lock, and nothing makes it resume sooner. Everyone in that gate then waits for it, and so may other gates' sleepers if it shares a group with a normal worker. That's rare unless its units are tiny: beside 16 spinning threads, a worker at nice 19 with empty units cost a team 30 of 100 periods if they shared a gate, and none if they didn't. Outside Linux one thread wakes everybody, so there the rule is for the whole process.
 
 **After a fork, make a new gate in the child.** One that was made before the fork may hang there, and so may its sleepers and permits, even as they're dropped. The parent carries on as before.
 
