@@ -7,6 +7,13 @@ mod queue;
 mod ringer;
 mod scheduling;
 mod sleep;
+
+// The tests in here share the helpers of those in tests/, which know this crate by its name.
+#[cfg(test)]
+extern crate self as workgate;
+#[cfg(test)]
+#[path = "../tests/common/mod.rs"]
+mod common;
 #[cfg(test)]
 mod spy;
 #[cfg(test)]
@@ -137,27 +144,16 @@ impl Drop for Permit {
 #[cfg(test)]
 mod tests {
     use super::*;
+    use crate::common::*;
     use std::future::Future;
     use std::pin::pin;
-    use std::task::{Context, Wake, Waker};
+    use std::task::{Context, Waker};
     use std::time::Instant;
-
-    const HOUR: u64 = 3_600_000_000;
-
-    fn team_with(quota_micros: u64) -> Gate {
-        let gate = Gate::new().unwrap();
-        gate.add_group("team", None, Share { quota_micros, period_micros: HOUR }).unwrap();
-        gate
-    }
 
     #[test]
     fn a_sleeper_is_given_the_gates_own_wait() {
-        struct Ignore;
-        impl Wake for Ignore {
-            fn wake(self: Arc<Self>) {}
-        }
-        let waker = Waker::from(Arc::new(Ignore));
-        let gate = team_with(0);
+        let waker = waker(|| {});
+        let gate = paused(HOUR);
         let wait = || match gate.lock().try_admit("team", 10).unwrap() {
             Decision::Wait(micros) => Duration::from_micros(micros),
             Decision::Admitted(_) => panic!("a paused group was admitted"),
@@ -186,7 +182,7 @@ mod tests {
 
     #[test]
     fn a_dropped_permit_leaves_no_unit_running() {
-        let gate = team_with(100);
+        let gate = lone_team(share(100, HOUR));
         let permit = block_on(gate.admit("team", 10)).unwrap();
         let ticket = permit.ticket.unwrap();
         drop(permit);

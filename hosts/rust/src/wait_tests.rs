@@ -1,25 +1,19 @@
 //! These check every step of a wait, however many sleeps it takes. They compare each sleep with the
 //! gate's own answer, so a busy machine makes no difference to them.
 
+use crate::common::*;
 use crate::spy::{take_events, Event};
-use crate::{block_on, sleep, Decision, Error, Gate, Refusal, Share};
+use crate::{block_on, sleep, Decision, Error, Gate, Refusal};
 use std::future::Future;
 use std::pin::{pin, Pin};
-use std::sync::Arc;
-use std::task::{Context, Wake, Waker};
+use std::task::Context;
 use std::time::{Duration, Instant};
-
-const HOUR: u64 = 3_600_000_000;
 
 /// Runs `check` with a paused team, for each estimate and each number of sleeps.
 fn for_each_wait(check: impl Fn(&Gate, u64, usize)) {
     for expected_micros in [0, 7, u64::MAX] {
         for sleeps in [1, 2, 3, 150] {
-            let gate = Gate::new().unwrap();
-            let company = Share { quota_micros: u64::MAX, period_micros: HOUR };
-            let team = Share { quota_micros: 0, period_micros: 300 };
-            gate.add_group("company", None, company).unwrap();
-            gate.add_group("team", Some("company"), team).unwrap();
+            let gate = nested(share(u64::MAX, HOUR), share(0, 300));
             check(&gate, expected_micros, sleeps);
             assert_eq!(take_events(), []);
         }
@@ -35,7 +29,7 @@ fn asked(expected_micros: u64, answer: Option<Decision>) -> Event {
 fn check_sleeps(mut worker: Pin<&mut impl Future>, expected_micros: u64, sleeps: usize) {
     for number in 0..sleeps {
         let events = loop {
-            assert!(worker.as_mut().poll(&mut Context::from_waker(Waker::noop())).is_pending());
+            assert!(!is_ready(worker.as_mut()));
             let events = take_events();
             if !events.is_empty() {
                 break events;
@@ -89,8 +83,7 @@ fn a_permit_that_is_dropped_after_any_wait_is_abandoned_once() {
 
 #[test]
 fn a_worker_that_need_not_wait_asks_once_and_never_sleeps() {
-    let gate = Gate::new().unwrap();
-    gate.add_group("team", None, Share { quota_micros: 100, period_micros: HOUR }).unwrap();
+    let gate = lone_team(share(100, HOUR));
     let permit = block_on(gate.admit("team", 7)).unwrap();
     assert_eq!(take_events(), [asked(7, Some(Decision::Admitted(permit.ticket.unwrap())))]);
 }
@@ -122,11 +115,7 @@ fn a_worker_that_gives_up_in_any_sleep_is_charged_nothing() {
 
 #[test]
 fn each_sleep_of_a_wait_sets_its_alarm_for_its_own_length() {
-    struct Ignore;
-    impl Wake for Ignore {
-        fn wake(self: Arc<Self>) {}
-    }
-    let waker = Waker::from(Arc::new(Ignore));
+    let waker = waker(|| {});
     let queues = sleep::Queues::default();
     let mut sleeper = sleep::Sleeper::new(&queues, "team");
 

@@ -2,7 +2,7 @@
 
 mod common;
 
-use common::{in_new_process, put_to_sleep, share, start_crowd, waker, Team, PATIENCE};
+use common::*;
 use std::sync::mpsc;
 use std::thread;
 use std::time::{Duration, Instant};

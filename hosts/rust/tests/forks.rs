@@ -4,12 +4,12 @@
 
 mod common;
 
-use common::{in_new_process, put_to_sleep, share, start_crowd, Team};
+use common::*;
 use std::ffi::{c_int, c_uint};
 use std::panic::{self, AssertUnwindSafe};
 use std::pin::pin;
 use std::task::Waker;
-use workgate::{block_on, Gate};
+use workgate::Gate;
 
 extern "C" {
     fn fork() -> c_int;
@@ -51,10 +51,9 @@ fn a_sleeper_wakes_in_a_child_whose_parent_had_slept_and_the_parent_carries_on()
 
 /// Sleeps on a new gate, through a few periods of 1 ms.
 fn sleep_briefly() {
-    let gate = Gate::new().unwrap();
-    gate.add_group("team", None, share(1, 1000)).unwrap();
+    let gate = lone_team(share(1, 1000));
     for _ in 0..2 {
-        block_on(gate.admit("team", 3)).unwrap().report(3).unwrap();
+        run_exact(&gate, "team", 3);
     }
 }
 
@@ -74,7 +73,7 @@ fn a_sleeper_wakes_in_each_generation_whatever_was_going_on_at_the_fork() {
 
         // The forking thread has a sleeper of its own.
         let gate = Gate::new().unwrap();
-        gate.add_group("paused", None, share(0, 3_600_000_000)).unwrap();
+        gate.add_group("paused", None, share(0, HOUR)).unwrap();
         let mut sleeper = pin!(gate.admit("paused", 1));
         put_to_sleep(sleeper.as_mut(), Waker::noop().clone());
         check_descendants();

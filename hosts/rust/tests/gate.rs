@@ -2,35 +2,15 @@
 //! in one period uses a period of an hour, and the others only check that nothing is early.
 //! timing.rs checks that nothing is late, or charged too much.
 
+mod common;
+
+use common::*;
 use std::future::Future;
-use std::pin::{pin, Pin};
-use std::sync::Arc;
-use std::task::{Context, Poll, Wake, Waker};
+use std::pin::pin;
+use std::task::{Context, Poll, Waker};
 use std::thread;
 use std::time::{Duration, Instant};
-use workgate::{block_on, Error, ErrorKind, Gate, Refusal, Share};
-
-const HOUR: u64 = 3_600_000_000;
-
-fn share(quota_micros: u64, period_micros: u64) -> Share {
-    Share { quota_micros, period_micros }
-}
-
-/// Returns a gate in which "team" is under "company".
-fn nested(company: Share, team: Share) -> Gate {
-    let gate = Gate::new().unwrap();
-    gate.add_group("company", None, company).unwrap();
-    gate.add_group("team", Some("company"), team).unwrap();
-    gate
-}
-
-fn is_ready(future: Pin<&mut impl Future>) -> bool {
-    struct Ignore;
-    impl Wake for Ignore {
-        fn wake(self: Arc<Self>) {}
-    }
-    future.poll(&mut Context::from_waker(&Waker::from(Arc::new(Ignore)))).is_ready()
-}
+use workgate::{block_on, Error, ErrorKind, Refusal};
 
 fn micros_since(start: Instant) -> u64 {
     start.elapsed().as_micros().try_into().unwrap()
@@ -50,8 +30,8 @@ fn units_are_admitted_at_once_until_one_crosses_an_ancestors_quota() {
 fn a_sleeper_waits_for_the_limiting_ancestors_next_period() {
     let start = Instant::now();
     let gate = nested(share(1000, 200_500), share(5000, 10_000));
-    block_on(gate.admit("team", 1000)).unwrap().report(1000).unwrap();
-    block_on(gate.admit("team", 1000)).unwrap().report(1000).unwrap();
+    run_exact(&gate, "team", 1000);
+    run_exact(&gate, "team", 1000);
     assert!(micros_since(start) >= 200_500);
 }
 
@@ -61,7 +41,7 @@ fn later_periods_pay_for_an_overrun() {
     let gate = nested(share(1000, 50_000), share(1000, 50_000));
     block_on(gate.admit("team", 1000)).unwrap().report(3000).unwrap();
     thread::sleep(Duration::from_millis(50));
-    block_on(gate.admit("team", 1)).unwrap().report(1).unwrap();
+    run_exact(&gate, "team", 1);
     assert!(micros_since(start) >= 150_000);
 }
 
@@ -70,7 +50,7 @@ fn a_permit_that_is_dropped_costs_at_least_what_was_expected() {
     let start = Instant::now();
     let gate = nested(share(1000, 50_000), share(1000, 50_000));
     drop(block_on(gate.admit("team", 3000)).unwrap());
-    block_on(gate.admit("team", 1)).unwrap().report(1).unwrap();
+    run_exact(&gate, "team", 1);
     assert!(micros_since(start) >= 150_000);
 }
 
@@ -96,7 +76,7 @@ fn a_sleeper_holds_nobody_up_and_is_charged_nothing_if_dropped() {
     assert!(!is_ready(sleeper.as_mut()));
 
     gate.add_group("other", Some("company"), share(50, HOUR)).unwrap();
-    block_on(gate.admit("other", 30)).unwrap().report(30).unwrap();
+    run_exact(&gate, "other", 30);
     gate.set_quota("team", 500).unwrap();
     assert!(!is_ready(sleeper.as_mut()));
 
@@ -254,7 +234,7 @@ fn the_largest_numbers_are_accepted() {
     block_on(gate.admit("team", 0)).unwrap().report(u64::MAX).unwrap();
     block_on(gate.admit("team", u64::MAX)).unwrap().report(0).unwrap();
     assert_eq!(gate.usable_micros("team").unwrap(), u64::MAX);
-    block_on(gate.admit("team", u64::MAX)).unwrap().report(u64::MAX).unwrap();
+    run_exact(&gate, "team", u64::MAX);
     let mut sleeper = pin!(gate.admit("team", u64::MAX));
     assert!(!is_ready(sleeper.as_mut()));
     thread::sleep(Duration::from_millis(20));

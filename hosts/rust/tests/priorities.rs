@@ -5,11 +5,11 @@
 
 mod common;
 
-use common::{in_new_process, put_to_sleep, share, waker, Team, PATIENCE};
+use common::*;
 use std::ffi::{c_int, c_uint, c_ulong};
 use std::sync::mpsc;
 use std::{hint, thread};
-use workgate::{block_on, Gate};
+use workgate::Gate;
 
 const SCHED_BATCH: c_int = 3;
 const SCHED_IDLE: c_int = 5;
@@ -65,7 +65,7 @@ fn a_team_wakes_for_every_period_beside_a_background_worker_that_slept_first_in_
         thread::spawn(move || {
             set_nice(19);
             loop {
-                block_on(gate.admit("background", 30_000)).unwrap().report(30_000).unwrap();
+                run_exact(&gate, "background", 30_000);
                 _ = sender.send(());
             }
         });

@@ -4,12 +4,12 @@
 
 #![cfg(target_os = "linux")]
 
-use std::fs;
-use std::future::Future;
-use std::task::{Context, Waker};
-use workgate::{Gate, Share};
+mod common;
 
-const HOUR: u64 = 3_600_000_000;
+use common::*;
+use std::fs;
+use workgate::Gate;
+
 const SLEEPERS: usize = 2000;
 
 /// Room for what the sleepers share, such as a thread, and for the heap to grow.
@@ -29,14 +29,14 @@ fn held_by_sleepers(gates: usize, groups: usize, periods: usize) -> usize {
     for number in 0..groups.max(gates.len()) {
         let (gate, name) = place(number);
         let period_micros = HOUR + (number % periods) as u64 * 1000;
-        gate.add_group(name, None, Share { quota_micros: 0, period_micros }).unwrap();
+        gate.add_group(name, None, share(0, period_micros)).unwrap();
     }
 
     let before = scarce_things_held();
     let mut sleepers: Vec<_> =
         (0..SLEEPERS).map(place).map(|(gate, name)| Box::pin(gate.admit(name, 1))).collect();
     for sleeper in &mut sleepers {
-        assert!(sleeper.as_mut().poll(&mut Context::from_waker(Waker::noop())).is_pending());
+        assert!(!is_ready(sleeper.as_mut()));
     }
     scarce_things_held().saturating_sub(before)
 }

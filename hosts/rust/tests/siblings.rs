@@ -1,19 +1,22 @@
 //! Checks that admission doesn't get slower as more siblings have reserves. Anything that visited
 //! each of them would take hundreds of times as long, so the limit can allow for a busy machine.
 
+mod common;
+
+use common::*;
 use std::time::{Duration, Instant};
-use workgate::{block_on, Gate, Share};
+use workgate::Gate;
 
 const PLENTY: u64 = 1 << 60;
 
 /// Returns a gate in which all of the company's teams have reserves. Its periods are so short that
 /// nearly every admission is the first of one.
 fn company_with(teams: usize) -> Gate {
-    let share = Share { quota_micros: PLENTY, period_micros: 1 };
+    let share = share(PLENTY, 1);
     let gate = Gate::new().unwrap();
-    gate.add_group("company", None, share.clone()).unwrap();
+    gate.add_group("company", None, share).unwrap();
     for team in 0..teams {
-        gate.add_group(&team.to_string(), Some("company"), share.clone()).unwrap();
+        gate.add_group(&team.to_string(), Some("company"), share).unwrap();
         gate.set_reserve(&team.to_string(), 1000).unwrap();
     }
     gate
@@ -24,7 +27,7 @@ fn time_for_units(gate: &Gate) -> Duration {
     let time = |_| {
         let start = Instant::now();
         for _ in 0..100 {
-            block_on(gate.admit("0", 1)).unwrap().report(1).unwrap();
+            run_exact(gate, "0", 1);
         }
         start.elapsed()
     };

@@ -2,7 +2,7 @@
 
 mod common;
 
-use common::{in_new_process, put_to_sleep, run_tasks, share, waker, watched_waker, PATIENCE};
+use common::*;
 use std::cell::{Cell, RefCell};
 use std::thread;
 use std::time::{Duration, Instant};

@@ -2,20 +2,11 @@
 
 mod common;
 
-use common::{put_to_sleep, waker, watched_waker, PATIENCE};
+use common::*;
 use std::panic;
 use std::pin::pin;
 use std::sync::mpsc;
 use std::time::{Duration, Instant};
-use workgate::{Gate, Share};
-
-const HOUR: u64 = 3_600_000_000;
-
-fn paused(period_micros: u64) -> Gate {
-    let gate = Gate::new().unwrap();
-    gate.add_group("team", None, Share { quota_micros: 0, period_micros }).unwrap();
-    gate
-}
 
 #[test]
 fn a_sleeper_is_woken_through_its_latest_waker() {

@@ -1,67 +1,17 @@
-//! What the tests of waking share.
+//! What the crate's tests share, including those in src/.
 
-#![allow(dead_code)] // Each test file uses only some of it.
+#![allow(dead_code, unused_imports)] // Each test file uses only some of it.
 
-use std::future::Future;
-use std::pin::Pin;
+mod gates;
+mod polling;
+
+pub use {gates::*, polling::*};
+
 use std::process::Command;
-use std::sync::{mpsc, Arc, Mutex};
-use std::task::{Context, Wake, Waker};
+use std::sync::Mutex;
 use std::time::{Duration, Instant};
-use std::{any, env, thread};
-use workgate::{block_on, Gate, Share};
-
-/// Only a wakeup that was lost takes this long.
-pub const PATIENCE: Duration = Duration::from_secs(30);
-
-pub fn share(quota_micros: u64, period_micros: u64) -> Share {
-    Share { quota_micros, period_micros }
-}
-
-pub fn waker(on_wake: impl Fn() + Send + Sync + 'static) -> Waker {
-    struct Calls<F>(F);
-    impl<F: Fn() + Send + Sync + 'static> Wake for Calls<F> {
-        fn wake(self: Arc<Self>) {
-            self.0()
-        }
-    }
-    Waker::from(Arc::new(Calls(on_wake)))
-}
-
-/// Returns a waker, and a channel that gets its wakeups and closes when it's dropped.
-pub fn watched_waker() -> (Waker, mpsc::Receiver<()>) {
-    let (sender, wakeups) = mpsc::channel();
-    (waker(move || _ = sender.send(())), wakeups)
-}
-
-pub fn put_to_sleep(sleeper: Pin<&mut impl Future>, waker: Waker) {
-    assert!(sleeper.poll(&mut Context::from_waker(&waker)).is_pending());
-}
-
-/// An executor with one thread. It polls each task in turn, and then as each is woken, until they
-/// have all finished or `should_stop` says so.
-pub fn run_tasks(
-    tasks: impl IntoIterator<Item = impl Future<Output = ()>>,
-    should_stop: impl Fn() -> bool,
-) {
-    let (sender, woken) = mpsc::channel();
-    let start = |(at, task)| {
-        let sender = sender.clone();
-        let waker = waker(move || _ = sender.send(at));
-        waker.wake_by_ref();
-        Some((Box::pin(task), waker))
-    };
-    let mut tasks: Vec<_> = tasks.into_iter().enumerate().map(start).collect();
-    let mut unfinished = tasks.len();
-    while unfinished > 0 && !should_stop() {
-        let at: usize = woken.recv_timeout(PATIENCE).expect("a task was never woken");
-        let Some((task, waker)) = &mut tasks[at] else { continue };
-        if task.as_mut().poll(&mut Context::from_waker(waker)).is_ready() {
-            tasks[at] = None;
-            unfinished -= 1;
-        }
-    }
-}
+use std::{any, env};
+use workgate::{block_on, Gate};
 
 /// Runs the calling test's body in a new process, while no other test in its file does. It gets
 /// three tries, since a busy machine can make any one late.
@@ -139,22 +89,4 @@ impl Team {
         let late = self.check_wakes_for_every_period();
         assert!(late <= 5000, "it was usually {late} µs late");
     }
-}
-
-/// Starts a crowd of tasks on an executor of their own, and returns once they have all asked. They
-/// wait on a paused group until the process ends.
-pub fn start_crowd(gate: &Gate, parent: Option<&str>, period_micros: u64, size: usize) {
-    gate.add_group("crowd", parent, share(0, period_micros)).unwrap();
-    let (gate, (sender, has_asked)) = (gate.clone(), mpsc::channel());
-    thread::spawn(move || {
-        let (gate, sender) = (&gate, &sender);
-        let task = |number| async move {
-            if number == size {
-                sender.send(()).unwrap();
-            }
-            panic!("{:?} came from a paused group", gate.admit("crowd", 1000).await);
-        };
-        run_tasks((1..=size).map(task), || false);
-    });
-    has_asked.recv().unwrap();
 }
