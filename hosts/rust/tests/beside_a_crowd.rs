@@ -10,27 +10,27 @@ use workgate::Gate;
 
 #[test]
 fn a_team_is_on_time_beside_a_million_sleepers_in_its_gate() {
-    in_new_process(|| {
-        let team = Team::new(None);
-        start_crowd(&team.gate, None, 1_000_000, 1_000_000);
-        team.check_is_on_time();
+    in_new_process(3, || {
+        let gate = steady_team();
+        start_crowd(&gate, None, 1_000_000, 1_000_000);
+        check_is_on_time(&gate);
     });
 }
 
 #[test]
 fn a_team_is_on_time_beside_a_million_sleepers_in_another_gate() {
-    in_new_process(|| {
+    in_new_process(3, || {
         start_crowd(&Gate::new().unwrap(), None, 1_000_000, 1_000_000);
-        Team::new(None).check_is_on_time();
+        check_is_on_time(&steady_team());
     });
 }
 
 #[test]
 fn a_team_is_on_time_beside_a_crowd_that_shares_its_company_and_its_period() {
-    in_new_process(|| {
-        let team = Team::new(Some("company"));
-        start_crowd(&team.gate, Some("company"), 100_000, 100_000);
-        team.check_is_on_time();
+    in_new_process(3, || {
+        let gate = steady_team_in_company();
+        start_crowd(&gate, Some("company"), 100_000, 100_000);
+        check_is_on_time(&gate);
     });
 }
 
@@ -78,7 +78,7 @@ fn woken_ahead(place: Place, size: usize, period_micros: u64, asked_before: usiz
 
 #[test]
 fn a_sleeper_waits_for_at_most_three_of_any_other_groups_crowd() {
-    in_new_process(|| {
+    in_new_process(3, || {
         for place in [Place::OtherGate, Place::SameGate, Place::PausedCompany] {
             // The lone sleeper's period starts with the crowd's, or while that's being woken.
             for period_micros in [50_000, 60_000] {

@@ -33,19 +33,19 @@ fn in_child(body: impl FnOnce()) {
 }
 
 /// Checks that a team's first unit is admitted at once, and its second as the next period starts.
-fn check_two_units(team: &Team) {
-    let [(first, _), (second, late)] = [(); 2].map(|()| team.run_unit());
+fn check_two_units(gate: &TimedGate) {
+    let [(first, _), (second, late)] = [(); 2].map(|()| run_steady_unit(gate));
     assert_eq!([first, second], [0, 1]);
     assert!(late < 20_000, "it was {late} µs late");
 }
 
 #[test]
 fn a_sleeper_wakes_in_a_child_whose_parent_had_slept_and_the_parent_carries_on() {
-    in_new_process(|| {
-        let team = Team::new(None);
-        check_two_units(&team);
-        in_child(|| check_two_units(&Team::new(None)));
-        team.check_is_on_time();
+    in_new_process(3, || {
+        let gate = steady_team();
+        check_two_units(&gate);
+        in_child(|| check_two_units(&steady_team()));
+        check_is_on_time(&gate);
     });
 }
 
@@ -67,7 +67,7 @@ fn a_sleeper_wakes_in_each_generation_whatever_was_going_on_at_the_fork() {
         });
         in_child(|| in_child(sleep_briefly));
     };
-    in_new_process(|| {
+    in_new_process(3, || {
         // Nobody has slept yet.
         check_descendants();
 

@@ -12,10 +12,6 @@ use std::thread;
 use std::time::{Duration, Instant};
 use workgate::{block_on, Error, ErrorKind, Refusal};
 
-fn micros_since(start: Instant) -> u64 {
-    start.elapsed().as_micros().try_into().unwrap()
-}
-
 #[test]
 fn units_are_admitted_at_once_until_one_crosses_an_ancestors_quota() {
     let gate = nested(share(25, HOUR), share(100, HOUR));

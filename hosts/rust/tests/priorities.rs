@@ -42,37 +42,37 @@ fn start_sixteen_spinners() {
 
 #[test]
 fn a_team_wakes_for_every_period_after_a_background_worker_has_slept_and_ended() {
-    in_new_process(|| {
+    in_new_process(3, || {
         let background = thread::spawn(|| {
             set_nice(19);
-            let team = Team::new(None);
-            team.run_unit();
-            team.run_unit();
+            let gate = steady_team();
+            run_steady_unit(&gate);
+            run_steady_unit(&gate);
         });
         background.join().unwrap();
 
         start_sixteen_spinners();
-        Team::new(None).check_wakes_for_every_period();
+        check_wakes_for_every_period(&steady_team());
     });
 }
 
 #[test]
 fn a_team_wakes_for_every_period_beside_a_background_worker_that_slept_first_in_its_gate() {
-    in_new_process(|| {
-        let team = Team::new(None);
-        team.gate.add_group("background", None, share(30_000, 100_000)).unwrap();
-        let (gate, (sender, units)) = (team.gate.clone(), mpsc::channel());
+    in_new_process(3, || {
+        let gate = steady_team();
+        gate.add_group("background", None, share(30_000, 100_000)).unwrap();
+        let (same_gate, (sender, units)) = (gate.clone(), mpsc::channel());
         thread::spawn(move || {
             set_nice(19);
             loop {
-                run_exact(&gate, "background", 30_000);
+                run_exact(&same_gate, "background", 30_000);
                 _ = sender.send(());
             }
         });
         assert_eq!(units.iter().take(2).count(), 2);
 
         start_sixteen_spinners();
-        team.check_wakes_for_every_period();
+        check_wakes_for_every_period(&gate);
     });
 }
 
@@ -148,17 +148,17 @@ fn set_policy(policy: c_int) {
 
 #[test]
 fn nobody_takes_on_a_sleepers_niceness() {
-    in_new_process(|| check_sleeping_after(|| set_nice(settings().nice + 1)));
+    in_new_process(3, || check_sleeping_after(|| set_nice(settings().nice + 1)));
 }
 
 #[test]
 fn nobody_takes_on_a_sleepers_idle_policy() {
-    in_new_process(|| check_sleeping_after(|| set_policy(SCHED_IDLE)));
+    in_new_process(3, || check_sleeping_after(|| set_policy(SCHED_IDLE)));
 }
 
 #[test]
 fn nobody_takes_on_a_sleepers_batch_policy() {
-    in_new_process(|| check_sleeping_after(|| set_policy(SCHED_BATCH)));
+    in_new_process(3, || check_sleeping_after(|| set_policy(SCHED_BATCH)));
 }
 
 #[test]
@@ -168,7 +168,7 @@ fn nobody_takes_on_a_sleepers_core() {
         cores[core / 8] = 1 << (core % 8);
         assert_eq!(unsafe { sched_setaffinity(0, 128, &cores) }, 0);
     }
-    in_new_process(|| check_sleeping_after(pin_to_this_core));
+    in_new_process(3, || check_sleeping_after(pin_to_this_core));
 }
 
 #[test]
@@ -176,5 +176,5 @@ fn nobody_takes_on_a_sleepers_timer_slack() {
     fn relax_timers() {
         assert_eq!(unsafe { prctl(PR_SET_TIMERSLACK, 100_000_000 as c_ulong) }, 0);
     }
-    in_new_process(|| check_sleeping_after(relax_timers));
+    in_new_process(3, || check_sleeping_after(relax_timers));
 }

@@ -30,12 +30,12 @@ fn turns_of_siblings() -> String {
 
 #[test]
 fn siblings_take_turns() {
-    in_new_process(|| assert_eq!(turns_of_siblings(), "ddacbdacb"));
+    in_new_process(3, || assert_eq!(turns_of_siblings(), "ddacbdacb"));
 }
 
 #[test]
 fn siblings_take_turns_while_a_crowd_is_being_woken() {
-    in_new_process(|| {
+    in_new_process(3, || {
         let gate = Gate::new().unwrap();
         gate.add_group("crowd", None, share(0, 500_000)).unwrap();
         let slow_waker = waker(|| {

@@ -6,7 +6,6 @@ use common::*;
 use std::panic;
 use std::pin::pin;
 use std::sync::mpsc;
-use std::time::{Duration, Instant};
 
 #[test]
 fn a_sleeper_is_woken_through_its_latest_waker() {
@@ -20,13 +19,12 @@ fn a_sleeper_is_woken_through_its_latest_waker() {
 
 #[test]
 fn a_waker_is_not_woken_before_the_period_starts() {
-    let start = Instant::now() - Duration::from_micros(1); // The gate rounds its start down.
-    let gate = paused(50_000);
+    let gate = TimedGate::new(|| paused(50_000));
     let mut sleeper = pin!(gate.admit("team", 1));
     let (waker, wakeups) = watched_waker();
     put_to_sleep(sleeper.as_mut(), waker);
     wakeups.recv_timeout(PATIENCE).unwrap();
-    assert!(start.elapsed() >= Duration::from_millis(50));
+    assert!(gate.age() >= 50_000);
 }
 
 #[test]
@@ -103,5 +101,8 @@ fn those_that_have_waited_longest_are_woken_first() {
     };
 
     // On a busy machine, a sleeper may be held up between asking and setting its alarm.
-    assert!((0..20).any(|_| order_of_waking().is_sorted()));
+    on_time(20, || {
+        let order = order_of_waking();
+        order.is_sorted().then_some(()).ok_or(Late(format!("they were woken as {order:?}")))
+    });
 }
