@@ -1,12 +1,37 @@
-//! These check who is woken first, and that nobody is left out, when several groups have sleepers.
+//! Who is woken first, within a group and among several, and that nobody is left out.
 
 mod common;
 
 use common::*;
-use std::cell::{Cell, RefCell};
+use std::cell::RefCell;
+use std::sync::mpsc;
 use std::thread;
 use std::time::{Duration, Instant};
 use workgate::Gate;
+
+#[test]
+fn those_that_have_waited_longest_are_woken_first() {
+    let order_of_waking = || {
+        let gate = paused(50_000);
+        let mut sleepers: Vec<_> = (0..50).map(|_| Box::pin(gate.admit("team", 1))).collect();
+        let (sender, wakeups) = mpsc::channel();
+        let mut sleep_a_period = |order_of_asking: Vec<usize>| -> Vec<usize> {
+            for at in order_of_asking {
+                let sender = sender.clone();
+                put_to_sleep(sleepers[at].as_mut(), waker(move || _ = sender.send(at)));
+            }
+            (0..50).map(|_| wakeups.recv_timeout(PATIENCE).unwrap()).collect()
+        };
+        sleep_a_period((0..50).collect());
+        sleep_a_period((0..50).rev().collect())
+    };
+
+    // On a busy machine, a sleeper may be held up between asking and setting its alarm.
+    on_time(20, || {
+        let order = order_of_waking();
+        order.is_sorted().then_some(()).ok_or(Late(format!("they were woken as {order:?}")))
+    });
+}
 
 /// Returns the siblings that ran the first nine units, of which a period only has room for one.
 fn turns_of_siblings() -> String {
@@ -49,21 +74,6 @@ fn siblings_take_turns_while_a_crowd_is_being_woken() {
         thread::sleep(Duration::from_millis(500));
         assert_eq!(turns_of_siblings(), "ddacbdacb");
     });
-}
-
-#[test]
-fn sleepers_in_a_hundred_thousand_gates_are_all_admitted() {
-    let admitted = &Cell::new(0);
-    let worker = |_| async move {
-        let gate = Gate::new().unwrap();
-        gate.add_group("team", None, share(10, 2_000_000)).unwrap();
-        for _ in 0..2 {
-            gate.admit("team", 10).await.unwrap().report(10).unwrap();
-            admitted.set(admitted.get() + 1);
-        }
-    };
-    run_tasks((0..100_000).map(worker), || false);
-    assert_eq!(admitted.get(), 200_000);
 }
 
 #[test]

@@ -1,4 +1,4 @@
-//! These check that a sleeper gets on with any executor, by giving it wakers of their own.
+//! A sleeper gets on with any executor. These stand in for one by giving it wakers of their own.
 
 mod common;
 
@@ -6,6 +6,8 @@ use common::*;
 use std::panic;
 use std::pin::pin;
 use std::sync::mpsc;
+use std::thread;
+use workgate::block_on;
 
 #[test]
 fn a_sleeper_is_woken_through_its_latest_waker() {
@@ -25,6 +27,17 @@ fn a_waker_is_not_woken_before_the_period_starts() {
     put_to_sleep(sleeper.as_mut(), waker);
     wakeups.recv_timeout(PATIENCE).unwrap();
     assert!(gate.age() >= 50_000);
+}
+
+#[test]
+fn a_sleeper_can_move_to_another_thread() {
+    let gate = nested(share(100, HOUR), share(0, 5000));
+    let mut sleeper = pin!(gate.admit("team", 10));
+    assert!(!is_ready(sleeper.as_mut()));
+    gate.set_quota("team", 10).unwrap();
+    let permit = thread::scope(|scope| scope.spawn(|| block_on(sleeper)).join().unwrap());
+    permit.unwrap().report(10).unwrap();
+    assert_eq!(gate.usable_micros("company").unwrap(), 90);
 }
 
 #[test]
@@ -81,28 +94,4 @@ fn a_paused_group_with_the_shortest_period_yields_and_is_always_woken() {
         put_to_sleep(sleeper.as_mut(), waker);
         wakeups.recv_timeout(PATIENCE).unwrap();
     }
-}
-
-#[test]
-fn those_that_have_waited_longest_are_woken_first() {
-    let order_of_waking = || {
-        let gate = paused(50_000);
-        let mut sleepers: Vec<_> = (0..50).map(|_| Box::pin(gate.admit("team", 1))).collect();
-        let (sender, wakeups) = mpsc::channel();
-        let mut sleep_a_period = |order_of_asking: Vec<usize>| -> Vec<usize> {
-            for at in order_of_asking {
-                let sender = sender.clone();
-                put_to_sleep(sleepers[at].as_mut(), waker(move || _ = sender.send(at)));
-            }
-            (0..50).map(|_| wakeups.recv_timeout(PATIENCE).unwrap()).collect()
-        };
-        sleep_a_period((0..50).collect());
-        sleep_a_period((0..50).rev().collect())
-    };
-
-    // On a busy machine, a sleeper may be held up between asking and setting its alarm.
-    on_time(20, || {
-        let order = order_of_waking();
-        order.is_sorted().then_some(()).ok_or(Late(format!("they were woken as {order:?}")))
-    });
 }

@@ -1,12 +1,62 @@
-//! However many workers sleep on one group, another group's sleeper wakes on time.
+//! A batch system may start a task for every job, so that most of them sleep at once. They're all
+//! admitted in the end, and another group's sleeper still wakes on time.
+//!
+//! Each test keeps the machine busy, so each has a process of its own, and they run one at a time.
 
 mod common;
 
 use common::*;
+use std::cell::Cell;
 use std::sync::mpsc;
 use std::thread;
 use std::time::{Duration, Instant};
-use workgate::Gate;
+use workgate::{block_on, Gate};
+
+const CROWD: u64 = 100_000;
+
+#[test]
+fn a_crowd_of_sleepers_stops_nobody_else_and_is_all_admitted() {
+    in_new_process(1, || {
+        let gate = Gate::new().unwrap();
+        gate.add_group("company", None, share(CROWD + 1, HOUR)).unwrap();
+        gate.add_group("crowd", Some("company"), share(0, 100_000)).unwrap();
+
+        let mut sleepers: Vec<_> = (0..CROWD).map(|_| Box::pin(gate.admit("crowd", 1))).collect();
+        sleepers.retain_mut(|sleeper| !is_ready(sleeper.as_mut()));
+
+        // An admin can still add groups, and another team's worker can still sleep.
+        for number in 0..20_000 {
+            gate.add_group(&format!("team {number}"), None, share(1, 10_000)).unwrap();
+        }
+        for _ in 0..3 {
+            run_exact(&gate, "team 0", 1);
+        }
+
+        assert_eq!(sleepers.len() as u64, CROWD);
+        gate.set_quota("crowd", u64::MAX).unwrap();
+        for sleeper in sleepers {
+            block_on(sleeper).unwrap().report(1).unwrap();
+        }
+        assert_eq!(gate.usable_micros("company").unwrap(), 1);
+    });
+}
+
+#[test]
+fn sleepers_in_a_hundred_thousand_gates_are_all_admitted() {
+    in_new_process(1, || {
+        let admitted = &Cell::new(0);
+        let worker = |_| async move {
+            let gate = Gate::new().unwrap();
+            gate.add_group("team", None, share(10, 2_000_000)).unwrap();
+            for _ in 0..2 {
+                gate.admit("team", 10).await.unwrap().report(10).unwrap();
+                admitted.set(admitted.get() + 1);
+            }
+        };
+        run_tasks((0..100_000).map(worker), || false);
+        assert_eq!(admitted.get(), 200_000);
+    });
+}
 
 #[test]
 fn a_team_is_on_time_beside_a_million_sleepers_in_its_gate() {
