@@ -3,9 +3,11 @@
 mod common;
 
 use common::*;
+use std::future::Future;
 use std::panic;
-use std::pin::pin;
-use std::sync::mpsc;
+use std::pin::{pin, Pin};
+use std::sync::{mpsc, Arc, Mutex};
+use std::task::{Context, Wake, Waker};
 use std::thread;
 use workgate::block_on;
 
@@ -94,4 +96,35 @@ fn a_paused_group_with_the_shortest_period_yields_and_is_always_woken() {
         put_to_sleep(sleeper.as_mut(), waker);
         wakeups.recv_timeout(PATIENCE).unwrap();
     }
+}
+
+/// A task whose executor polls it inside `wake`, on whichever thread calls that.
+struct PolledInWake(Mutex<Option<Pin<Box<dyn Future<Output = ()> + Send>>>>);
+
+impl Wake for PolledInWake {
+    fn wake(self: Arc<Self>) {
+        let waker = Waker::from(self.clone());
+        let context = &mut Context::from_waker(&waker);
+        self.0.lock().unwrap().take_if(|task| task.as_mut().poll(context).is_ready());
+    }
+}
+
+#[test]
+fn a_task_that_is_polled_inside_wake_is_admitted_as_each_period_starts() {
+    on_time(20, || {
+        let gate = TimedGate::new(|| lone_team(share(10, 100_000)));
+        let (same_gate, (sender, admissions)) = (gate.clone(), mpsc::channel());
+        let task = async move {
+            for _ in 0..4 {
+                same_gate.admit("team", 10).await.unwrap().report(10).unwrap();
+                _ = sender.send(());
+            }
+        };
+        Arc::new(PolledInWake(Mutex::new(Some(Box::pin(task))))).wake();
+
+        (0..4).try_for_each(|period| {
+            admissions.recv_timeout(PATIENCE).unwrap();
+            gate.check_woke_at(period * 100_000)
+        })
+    });
 }

@@ -7,6 +7,7 @@ mod common;
 
 use common::*;
 use std::ffi::{c_int, c_uint, c_ulong};
+use std::pin::pin;
 use std::sync::mpsc;
 use std::{hint, thread};
 use workgate::Gate;
@@ -161,13 +162,18 @@ fn nobody_takes_on_a_sleepers_batch_policy() {
     in_new_process(3, || check_sleeping_after(|| set_policy(SCHED_BATCH)));
 }
 
+fn set_cores(cores: &[usize]) {
+    let mut bits = [0; 128];
+    cores.iter().for_each(|core| bits[core / 8] |= 1 << (core % 8));
+    assert_eq!(unsafe { sched_setaffinity(0, 128, &bits) }, 0);
+}
+
+fn pin_to_this_core() {
+    set_cores(&[usize::try_from(unsafe { sched_getcpu() }).unwrap()]);
+}
+
 #[test]
 fn nobody_takes_on_a_sleepers_core() {
-    fn pin_to_this_core() {
-        let (mut cores, core) = ([0; 128], usize::try_from(unsafe { sched_getcpu() }).unwrap());
-        cores[core / 8] = 1 << (core % 8);
-        assert_eq!(unsafe { sched_setaffinity(0, 128, &cores) }, 0);
-    }
     in_new_process(3, || check_sleeping_after(pin_to_this_core));
 }
 
@@ -177,4 +183,25 @@ fn nobody_takes_on_a_sleepers_timer_slack() {
         assert_eq!(unsafe { prctl(PR_SET_TIMERSLACK, 100_000_000 as c_ulong) }, 0);
     }
     in_new_process(3, || check_sleeping_after(relax_timers));
+}
+
+#[test]
+fn a_thread_that_changes_its_cores_is_next_woken_from_those() {
+    in_new_process(1, || {
+        let gate = paused(100_000);
+
+        // It waits on team, and gives up once it's woken.
+        let cores_of_waking_thread = || {
+            let (mut sleeper, (sender, wakeups)) = (pin!(gate.admit("team", 1)), mpsc::channel());
+            put_to_sleep(sleeper.as_mut(), waker(move || _ = sender.send(settings().cores)));
+            wakeups.recv_timeout(PATIENCE).unwrap()
+        };
+
+        let all_cores = settings().cores;
+        pin_to_this_core();
+        let one_core = settings().cores;
+        assert_eq!(cores_of_waking_thread(), one_core);
+        set_cores(&all_cores);
+        assert_eq!(cores_of_waking_thread(), all_cores);
+    });
 }

@@ -1,6 +1,5 @@
-//! A process only gets so many memory mappings, threads and open files, and everything in it fails
-//! once they run out. So a sleeper may hold none of them, wherever it sleeps. This counts them for
-//! the whole process, which is why it's the only test in its file.
+//! A process only gets so much memory and so many mappings, threads and open files, and everything
+//! in it fails once they run out. These count them for the whole process, so each has its own.
 
 #![cfg(target_os = "linux")]
 
@@ -8,6 +7,7 @@ mod common;
 
 use common::*;
 use std::fs;
+use std::pin::pin;
 use workgate::Gate;
 
 const SLEEPERS: usize = 2000;
@@ -43,15 +43,42 @@ fn held_by_sleepers(gates: usize, groups: usize, periods: usize) -> usize {
 
 #[test]
 fn sleepers_hold_no_mappings_threads_or_files_of_their_own() {
-    for gates in [1, SLEEPERS] {
-        for groups in [1, SLEEPERS] {
-            for periods in [1, SLEEPERS] {
-                let held = held_by_sleepers(gates, groups, periods);
-                assert!(
-                    held <= SHARED,
-                    "{held} in {gates} gates, {groups} groups, {periods} periods"
-                );
+    in_new_process(1, || {
+        for gates in [1, SLEEPERS] {
+            for groups in [1, SLEEPERS] {
+                for periods in [1, SLEEPERS] {
+                    let held = held_by_sleepers(gates, groups, periods);
+                    assert!(
+                        held <= SHARED,
+                        "{held} in {gates} gates, {groups} groups, {periods} periods"
+                    );
+                }
             }
         }
-    }
+    });
+}
+
+fn resident_bytes() -> usize {
+    let status = fs::read_to_string("/proc/self/status").unwrap();
+    let size = status.lines().find_map(|line| line.strip_prefix("VmRSS:")).unwrap();
+    size.trim_end_matches("kB").trim().parse::<usize>().unwrap() * 1024
+}
+
+#[test]
+fn groups_and_sleepers_that_have_gone_leave_no_memory_behind() {
+    in_new_process(1, || {
+        let gate = Gate::new().unwrap();
+        let come_and_go = |number| {
+            let name = format!("team {number}");
+            gate.add_group(&name, None, share(0, HOUR)).unwrap();
+            assert!(!is_ready(pin!(gate.admit(&name, 1))));
+            gate.remove_group(&name).unwrap();
+        };
+
+        (0..1000).for_each(come_and_go);
+        let before = resident_bytes();
+        (1000..200_000).for_each(come_and_go);
+        let growth = resident_bytes().saturating_sub(before);
+        assert!(growth < 1_000_000, "the process grew by {growth} bytes");
+    });
 }

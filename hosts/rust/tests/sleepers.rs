@@ -5,6 +5,7 @@ mod common;
 use common::*;
 use std::future::{poll_fn, Future};
 use std::pin::pin;
+use std::sync::mpsc;
 use std::thread;
 use std::time::{Duration, Instant};
 use workgate::{block_on, Error, Refusal};
@@ -130,4 +131,23 @@ fn a_sleeper_joins_a_new_group_that_takes_its_groups_name() {
     gate.add_group("team", None, share(50, HOUR)).unwrap();
     block_on(sleeper).unwrap().report(10).unwrap();
     assert_eq!(["team", "company"].map(|name| gate.usable_micros(name).unwrap()), [40, 100]);
+}
+
+#[test]
+fn a_new_groups_worker_is_on_time_while_its_namesakes_sleeper_sleeps_on() {
+    on_time(20, || {
+        let gate = TimedGate::new(|| paused(HOUR));
+        let mut first = pin!(gate.admit("team", 10));
+        let (waker, wakeups) = watched_waker();
+        put_to_sleep(first.as_mut(), waker);
+        gate.remove_group("team").unwrap();
+        gate.add_group("team", None, share(10, 100_000)).unwrap();
+
+        for period in 0..3 {
+            run_exact(&gate, "team", 10);
+            gate.check_woke_at(period * 100_000)?;
+        }
+        assert_eq!(wakeups.try_recv(), Err(mpsc::TryRecvError::Empty));
+        Ok(())
+    });
 }
