@@ -1,12 +1,10 @@
 //! A gate that workers await before each unit of work, which holds nested groups to their quotas.
 //!
 //! The rules are in the Stet library. This crate lets threads share its gate, sleeps for as long as
-//! the gate says, and ties each admitted unit to a [`Permit`].
+//! the gate says, and ties each admitted unit to a [`Permit`]. waking/mod.rs says how sleeping works.
 
-mod queue;
-mod ringer;
-mod scheduling;
-mod sleep;
+mod block_on;
+mod waking;
 
 // The tests in here share the helpers of those in tests/, which know this crate by its name.
 #[cfg(test)]
@@ -19,17 +17,17 @@ mod spy;
 #[cfg(test)]
 mod wait_tests;
 
-use sleep::Queues;
 use std::sync::{Arc, Mutex, MutexGuard};
 use std::time::Duration;
 use stet_workgate::{stet, Decision, Ticket};
+use waking::Queues;
 
 #[cfg(test)]
 use spy::{Sleeper, StetGate};
 #[cfg(not(test))]
-use {sleep::Sleeper, stet_workgate::Gate as StetGate};
+use {stet_workgate::Gate as StetGate, waking::Sleeper};
 
-pub use sleep::block_on;
+pub use block_on::block_on;
 pub use stet_workgate::stet::ErrorKind;
 pub use stet_workgate::{Refusal, Share};
 

@@ -1,7 +1,7 @@
 //! In this crate's own tests, these wrap the Stet gate and the sleeper. They pass each call on, and
 //! record it for the thread that made it, so that a test can see every step of a wait.
 
-use crate::{sleep, stet, Decision, Error, Ticket};
+use crate::{stet, waking, Decision, Error, Ticket};
 use std::cell::RefCell;
 use std::ops::{Deref, DerefMut};
 use std::time::{Duration, Instant};
@@ -73,11 +73,11 @@ impl DerefMut for StetGate {
     }
 }
 
-pub struct Sleeper<'a>(sleep::Sleeper<'a>);
+pub struct Sleeper<'a>(waking::Sleeper<'a>);
 
 impl<'a> Sleeper<'a> {
-    pub fn new(queues: &'a sleep::Queues, group: &'a str) -> Sleeper<'a> {
-        Sleeper(sleep::Sleeper::new(queues, group))
+    pub fn new(queues: &'a waking::Queues, group: &'a str) -> Sleeper<'a> {
+        Sleeper(waking::Sleeper::new(queues, group))
     }
 
     pub async fn sleep(&mut self, length: Duration) {

@@ -3,7 +3,7 @@
 
 use crate::common::*;
 use crate::spy::{take_events, Event};
-use crate::{block_on, sleep, Decision, Error, Gate, Refusal};
+use crate::{block_on, waking, Decision, Error, Gate, Refusal};
 use std::future::Future;
 use std::pin::{pin, Pin};
 use std::task::Context;
@@ -116,8 +116,8 @@ fn a_worker_that_gives_up_in_any_sleep_is_charged_nothing() {
 #[test]
 fn each_sleep_of_a_wait_sets_its_alarm_for_its_own_length() {
     let waker = waker(|| {});
-    let queues = sleep::Queues::default();
-    let mut sleeper = sleep::Sleeper::new(&queues, "team");
+    let queues = waking::Queues::default();
+    let mut sleeper = waking::Sleeper::new(&queues, "team");
 
     // The long sleeps are only begun, so the short ones stand for those that run to their end.
     for number in 0..150 {

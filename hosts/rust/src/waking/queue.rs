@@ -1,13 +1,58 @@
-//! One group's sleepers, in the order that they're to be woken. Nothing here visits them all, so a
-//! crowd never keeps the lock, or the ringer, for long.
+//! Each group's sleepers, in the order that they're to be woken. Nothing here visits them all, so a
+//! crowd never keeps a lock, or a ringer, for long.
 
-use crate::ringer::{Alarm, Ringer};
+use super::ringer::Ringer;
+use super::{ringer_list, Alarm};
 use std::collections::BTreeMap;
 use std::panic::{self, AssertUnwindSafe};
-use std::ptr;
 use std::sync::{Arc, Mutex, MutexGuard};
 use std::task::Waker;
 use std::time::{Duration, Instant};
+use std::{fmt, ptr};
+
+/// A gate's queues, by the names of their groups. Each is kept for as long as anyone waits on it.
+#[derive(Default)]
+pub struct Queues(Mutex<BTreeMap<String, Waiting>>);
+
+#[derive(Default)]
+struct Waiting {
+    queue: Arc<Queue>,
+    sleepers: usize,
+}
+
+impl Queues {
+    pub(super) fn join(&self, group: &str) -> Arc<Queue> {
+        let mut groups = self.lock();
+        let waiting = groups.entry(group.into()).or_default();
+        waiting.sleepers += 1;
+        waiting.queue.clone()
+    }
+
+    pub(super) fn leave(&self, group: &str) {
+        let mut groups = self.lock();
+        let waiting = groups.get_mut(group).expect("a sleeper joins before it leaves");
+        waiting.sleepers -= 1;
+        if waiting.sleepers == 0 {
+            groups.remove(group);
+        }
+    }
+
+    fn lock(&self) -> MutexGuard<'_, BTreeMap<String, Waiting>> {
+        self.0.lock().expect("nothing panics while it holds the lock on a gate's queues")
+    }
+
+    /// Returns when `waker` is due to be woken.
+    #[cfg(test)]
+    pub fn alarm_time(&self, waker: &Waker) -> Option<Instant> {
+        self.lock().values().find_map(|waiting| waiting.queue.alarm_time(waker))
+    }
+}
+
+impl fmt::Debug for Queues {
+    fn fmt(&self, formatter: &mut fmt::Formatter<'_>) -> fmt::Result {
+        formatter.debug_struct("Queues").finish_non_exhaustive()
+    }
+}
 
 /// The alarms for one period differ by how quickly each was set, which favors the worker that has
 /// just been running. So those that are this close form a round, and ring in the order that their
@@ -15,14 +60,14 @@ use std::time::{Duration, Instant};
 const ROUND_WIDTH: Duration = Duration::from_millis(1);
 
 #[derive(Clone, Copy, PartialEq, Eq, PartialOrd, Ord)]
-pub struct Place {
+pub(super) struct Place {
     /// The time of the first alarm that was set in this round.
     round: Instant,
     sleeper_number: u64,
 }
 
 #[derive(Default)]
-pub struct Queue(Mutex<State>);
+pub(super) struct Queue(Mutex<State>);
 
 #[derive(Default)]
 struct State {
@@ -60,7 +105,7 @@ impl Queue {
         waker: Waker,
         now: Instant,
     ) -> Place {
-        let own = Ringer::for_this_thread(now);
+        let own = ringer_list::for_this_thread(now);
         let mut state = self.lock();
         let first = state.first_alarm();
         let place = place.unwrap_or_else(|| state.new_place(alarm, now));
@@ -132,15 +177,14 @@ impl Queue {
         }
     }
 
-    /// Waking or dropping a waker may run any code, even another sleep's, so neither is done while
-    /// this lock is held.
+    /// No waker may be woken or dropped while this is held.
     fn lock(&self) -> MutexGuard<'_, State> {
         self.0.lock().expect("nothing panics while it holds a queue's lock")
     }
 
     /// Returns when `waker` is due to be woken.
     #[cfg(test)]
-    pub fn alarm_time(&self, waker: &Waker) -> Option<Instant> {
+    fn alarm_time(&self, waker: &Waker) -> Option<Instant> {
         self.lock().sleepers.values().find(|(_, other)| other.will_wake(waker)).map(|entry| entry.0)
     }
 }
