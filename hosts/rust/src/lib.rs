@@ -1,7 +1,7 @@
 //! A gate that workers await before each unit of work, which holds nested groups to their quotas.
 //!
 //! The rules are in the Stet library. This crate lets threads share its gate, sleeps for as long as
-//! the gate says, and ties each admitted unit to a [`Permit`]. waking/mod.rs says how sleeping works.
+//! the gate says, and ties each admitted unit to a [`Permit`]. waking/mod.rs explains the sleep.
 
 mod block_on;
 mod waking;

@@ -97,25 +97,19 @@ impl State {
 }
 
 impl Queue {
-    /// Sets an alarm, or changes its waker if it already has a place. Returns its place.
-    pub fn set(
-        self: &Arc<Self>,
-        alarm: Alarm,
-        place: Option<Place>,
-        waker: Waker,
-        now: Instant,
-    ) -> Place {
+    /// Sets a new alarm, and returns its place.
+    pub fn add(self: &Arc<Self>, alarm: Alarm, waker: Waker, now: Instant) -> Place {
         let own = ringer_list::for_this_thread(now);
-        let mut state = self.lock();
-        let first = state.first_alarm();
-        let place = place.unwrap_or_else(|| state.new_place(alarm, now));
-        let replaced = state.sleepers.insert(place, (alarm.time, waker));
-        match state.booking {
-            Some((ringer, _)) if !own.is_prompter_than(ringer) => self.follow(state, first),
-            _ => self.rebook(state, own),
-        }
-        drop(replaced);
+        let state = self.lock();
+        let place = state.new_place(alarm, now);
+        self.insert_and_unlock(state, place, (alarm.time, waker), own);
         place
+    }
+
+    /// Gives an alarm a new waker. If it has just rung, it's put back to ring for this one too.
+    pub fn replace_waker(self: &Arc<Self>, place: Place, alarm: Alarm, waker: Waker, now: Instant) {
+        let own = ringer_list::for_this_thread(now);
+        self.insert_and_unlock(self.lock(), place, (alarm.time, waker), own);
     }
 
     /// Takes an alarm away, unless it has already rung.
@@ -123,12 +117,12 @@ impl Queue {
         let mut state = self.lock();
         let first = state.first_alarm();
         let removed = state.sleepers.remove(&place);
-        self.follow(state, first);
+        self.follow_first_and_unlock(state, first);
         drop(removed);
     }
 
-    /// Wakes the first sleeper, unless the booking that the ringer took has been replaced. Returns
-    /// true if the next is due by `now`, and otherwise makes a new booking for it.
+    /// Takes a turn. It wakes the first sleeper, unless the booking that the ringer took has been
+    /// replaced. Returns true if the next is due by `now`, and otherwise books the ringer for it.
     pub fn ring_first(
         self: &Arc<Self>,
         ringer: &'static Ringer,
@@ -146,7 +140,7 @@ impl Queue {
             drop(state);
         } else {
             state.booking = None;
-            self.rebook(state, ringer);
+            self.rebook_and_unlock(state, ringer);
         }
 
         if let Some((_, (_, waker))) = first {
@@ -156,15 +150,43 @@ impl Queue {
         is_next_due
     }
 
-    /// Moves the queue's booking if its first alarm is no longer `first`, and unlocks it.
-    fn follow(self: &Arc<Self>, state: MutexGuard<'_, State>, first: Option<Alarm>) {
+    /// Stores an alarm's time and waker. The calling thread's `own` ringer takes over the queue,
+    /// unless that's booked with one that's as prompt.
+    fn insert_and_unlock(
+        self: &Arc<Self>,
+        mut state: MutexGuard<'_, State>,
+        place: Place,
+        entry: (Instant, Waker),
+        own: &'static Ringer,
+    ) {
+        let first = state.first_alarm();
+        let replaced = state.sleepers.insert(place, entry);
+        match state.booking {
+            Some((ringer, _)) if !own.is_prompter_than(ringer) => {
+                self.follow_first_and_unlock(state, first)
+            }
+            _ => self.rebook_and_unlock(state, own),
+        }
+        drop(replaced);
+    }
+
+    /// Moves the queue's booking if its first alarm is no longer `first`.
+    fn follow_first_and_unlock(
+        self: &Arc<Self>,
+        state: MutexGuard<'_, State>,
+        first: Option<Alarm>,
+    ) {
         if let Some((ringer, _)) = state.booking.filter(|_| state.first_alarm() != first) {
-            self.rebook(state, ringer);
+            self.rebook_and_unlock(state, ringer);
         }
     }
 
-    /// Replaces the queue's booking with one for its first alarm, if it has any, and unlocks it.
-    fn rebook(self: &Arc<Self>, mut state: MutexGuard<'_, State>, ringer: &'static Ringer) {
+    /// Replaces the queue's booking with one for its first alarm, if it has any.
+    fn rebook_and_unlock(
+        self: &Arc<Self>,
+        mut state: MutexGuard<'_, State>,
+        ringer: &'static Ringer,
+    ) {
         if let Some((booked, alarm)) = state.booking.take() {
             booked.cancel(alarm);
         }
@@ -201,7 +223,7 @@ mod tests {
         let queue = Arc::new(Queue::default());
         for &(sleeper_number, now, time) in alarms {
             let alarm = Alarm { time: at(time), sleeper_number };
-            queue.set(alarm, None, Waker::noop().clone(), at(now));
+            queue.add(alarm, Waker::noop().clone(), at(now));
         }
 
         let places: Vec<_> = queue.lock().sleepers.keys().copied().collect();

@@ -1,5 +1,5 @@
-//! The process's ringers. There's one for each way that sleepers' own threads are scheduled, so that
-//! nobody waits for a thread, or for a lock's holder, of a lower priority.
+//! The process's ringers. There's one for each way that sleepers' own threads are scheduled, so
+//! that nobody waits for a thread, or for a lock's holder, of a lower priority.
 
 use super::ringer::Ringer;
 use super::scheduling::Scheduling;

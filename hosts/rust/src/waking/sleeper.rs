@@ -42,6 +42,7 @@ impl Drop for Sleeper<'_> {
     }
 }
 
+/// One sleep. Dropping it takes its alarm away.
 struct Sleep<'a> {
     queue: &'a Arc<Queue>,
     alarm: Alarm,
@@ -54,11 +55,12 @@ impl Future for Sleep<'_> {
 
     fn poll(mut self: Pin<&mut Self>, context: &mut Context<'_>) -> Poll<()> {
         let now = Instant::now();
-        if self.place.is_some() && now >= self.alarm.time {
-            return Poll::Ready(());
+        let waker = context.waker();
+        match self.place {
+            None => self.place = Some(self.queue.add(self.alarm, waker.clone(), now)),
+            Some(_) if now >= self.alarm.time => return Poll::Ready(()),
+            Some(place) => self.queue.replace_waker(place, self.alarm, waker.clone(), now),
         }
-
-        self.place = Some(self.queue.set(self.alarm, self.place, context.waker().clone(), now));
         Poll::Pending
     }
 }

@@ -1,7 +1,7 @@
 //! What the crate's tests share, including those in src/.
 //!
 //! They all run on the real clock, and a busy machine can make anything late. So a test that has to
-//! stay in one period uses a period of an hour, and one that checks for lateness gets several tries.
+//! stay in one period uses a period of an hour, and one that checks for lateness is repeated.
 
 #![allow(dead_code, unused_imports)] // Each test file uses only some of it.
 
