@@ -5,22 +5,15 @@ import tasks
 import ../budget { Micros, Share }
 import ../ledger { Decision, Refusal, Ticket }
 import ../workgate { Gate }
-
-fn per_half_second(quota: Micros) -> Share { Share { quota_micros: quota, period_micros: 500_000 } }
-
-// Returns a gate in period 0, in which small's reserve has just been set.
-fn company() -> Gate {
-  var gate = Gate()
-  gate.add_group("company", none, per_half_second(50_000))
-  gate.add_group("big", "company", per_half_second(1_000_000))
-  gate.add_group("small", "company", per_half_second(1_000_000))
-  gate.set_reserve("small", 20_000)
-  gate
+import ./helpers {
+  admit, all_usable, company, next_period, per_half_second, run_exact, usable_next,
 }
 
-// Returns the usable time of company, big and small.
-fn all_usable(gate: Gate) -> List<Micros> {
-  ["company", "big", "small"].map(name => gate.usable_micros(name))
+// Returns a gate in period 0, in which small's reserve has just been set.
+fn with_new_reserve() -> Gate {
+  var gate = company()
+  gate.set_reserve("small", 20_000)
+  gate
 }
 
 fn all_reserves(gate: Gate) -> List<Micros> {
@@ -28,13 +21,13 @@ fn all_reserves(gate: Gate) -> List<Micros> {
 }
 
 test "a reserve reads back at once, but changes nothing in the period under way" {
-  gate = company()
+  gate = with_new_reserve()
   expect all_reserves(gate) == [0, 0, 20_000]
   expect all_usable(gate) == [50_000, 50_000, 50_000]
 }
 
 test "each refusal has its own reason, and changes nothing" {
-  var gate = company()
+  var gate = with_new_reserve()
   expect gate.set_reserve("nobody", 1) fails :unknown_group("nobody")
   expect gate.reserve_micros("nobody") fails :unknown_group("nobody")
   expect gate.set_reserve("company", each(0, 1)) fails :no_parent("company")
@@ -50,7 +43,7 @@ test "each refusal has its own reason, and changes nothing" {
 }
 
 test "under a paused parent, a reserve can be kept or lowered but not raised" {
-  var gate = company()
+  var gate = with_new_reserve()
   gate.set_quota("company", 0)
   gate.set_reserve("small", 20_000)
   gate.set_reserve("small", 10_000)
@@ -60,57 +53,40 @@ test "under a paused parent, a reserve can be kept or lowered but not raised" {
 }
 
 test "a removed group's reserve doesn't count against its siblings, or pass to its name" {
-  var gate = company()
+  var gate = with_new_reserve()
   gate.remove_group("small")
   gate.add_group("small", "company", per_half_second(1_000_000))
   gate.set_reserve("big", 50_000)
   expect all_reserves(gate) == [0, 50_000, 0]
 }
 
-fn next_period() { _ = tasks.sleep(500ms) }
-
-// Moves on to the next period, and returns the usable time of company, big and small in it.
-fn usable_next(gate: Gate) -> List<Micros> {
-  next_period()
-  all_usable(gate)
-}
-
-fn admit(edit gate: Gate, name: Str, expected: Micros) -> Ticket {
-  :admitted(ticket) = gate.try_admit(name, expected) else panic("{name} should have time left")
-  ticket
-}
-
-fn run(edit gate: Gate, name: Str, expected: Micros) {
-  gate.report(admit(edit gate, name, expected), expected)
-}
-
 test "a reserve is kept for its group, and those under it" {
-  var gate = company()
+  var gate = with_new_reserve()
   expect usable_next(gate) == [30_000, 30_000, 50_000]
-  for _ in 0..3 { run(edit gate, "big", 10_000) }
+  for _ in 0..3 { run_exact(edit gate, "big", 10_000) }
   expect gate.try_admit("big", 10_000) == :wait(500_000)
   expect all_usable(gate) == [0, 0, 20_000]
 
   gate.add_group("job", "small", Share { quota_micros: 25_000, period_micros: 3_600_000_000 })
   expect gate.usable_micros("job") == 20_000
-  run(edit gate, "job", 8000)
+  run_exact(edit gate, "job", 8000)
   expect gate.usable_micros("job") == 12_000
   expect all_usable(gate) == [0, 0, 12_000]
 }
 
 test "a reserve with time left pays for the whole unit" {
-  var gate = company()
+  var gate = with_new_reserve()
   next_period()
-  run(edit gate, "small", 15_000)
-  run(edit gate, "small", 10_000)
+  run_exact(edit gate, "small", 15_000)
+  run_exact(edit gate, "small", 10_000)
   expect all_usable(gate) == [25_000, 25_000, 25_000]
   expect usable_next(gate) == [30_000, 30_000, 45_000]
 }
 
 test "the common part pays once the reserve is spent, and is settled with" {
-  var gate = company()
+  var gate = with_new_reserve()
   next_period()
-  run(edit gate, "small", 20_000)
+  run_exact(edit gate, "small", 20_000)
   ticket = admit(edit gate, "small", 1000)
   expect all_usable(gate) == [29_000, 29_000, 29_000]
   next_period()
@@ -119,9 +95,9 @@ test "the common part pays once the reserve is spent, and is settled with" {
 }
 
 test "a sibling's oversized unit only cuts a reserve short in the period that admits it" {
-  var gate = company()
+  var gate = with_new_reserve()
   next_period()
-  run(edit gate, "big", 100_000)
+  run_exact(edit gate, "big", 100_000)
   expect all_usable(gate) == [0, 0, 0]
   expect gate.try_admit("small", 1) == :wait(500_000)
   expect usable_next(gate) == [0, 0, 20_000]
@@ -131,7 +107,7 @@ test "a sibling's oversized unit only cuts a reserve short in the period that ad
 
 // Returns a gate in period 1, in which a unit of small has just overrun by 30,000.
 fn after_an_overrun() -> Gate {
-  var gate = company()
+  var gate = with_new_reserve()
   next_period()
   gate.report(admit(edit gate, "small", 5000), 35_000)
   gate
@@ -145,7 +121,7 @@ test "a reserve pays for its own overruns" {
 }
 
 test "a reserve pays for its own dropped permits" {
-  var gate = company()
+  var gate = with_new_reserve()
   next_period()
   ticket = admit(edit gate, "small", 5000)
   _ = tasks.sleep(15ms)
@@ -165,18 +141,18 @@ test "a pause stops every part, and their debts wait" {
 }
 
 test "reserves may take the whole quota" {
-  var gate = company()
+  var gate = with_new_reserve()
   gate.set_reserve("big", 30_000)
   expect usable_next(gate) == [0, 30_000, 20_000]
 }
 
 test "a quota below this period's reserves still limits the whole group" {
-  var gate = company()
+  var gate = with_new_reserve()
   next_period()
   gate.set_reserve("small", 1000)
   gate.set_quota("company", 5000)
   expect all_usable(gate) == [0, 0, 5000]
-  run(edit gate, "small", 5000)
+  run_exact(edit gate, "small", 5000)
   expect all_usable(gate) == [0, 0, 0]
   expect usable_next(gate) == [4000, 4000, 5000]
 }
@@ -200,7 +176,7 @@ test "a reserve's time and debt pass to the common part when the next period sta
 }
 
 test "a report in a reserve's last period is passed on too" {
-  var gate = company()
+  var gate = with_new_reserve()
   next_period()
   ticket = admit(edit gate, "small", 5000)
   end_reserve(edit gate, each(true, false))
@@ -209,10 +185,10 @@ test "a report in a reserve's last period is passed on too" {
 }
 
 test "the common part's unused time doesn't pay an ending reserve's debt" {
-  var gate = company()
+  var gate = with_new_reserve()
   next_period()
   ticket = admit(edit gate, "big", 10_000)
-  run(edit gate, "small", 25_000)
+  run_exact(edit gate, "small", 25_000)
   end_reserve(edit gate, each(true, false))
   gate.report(ticket, 0)
   expect usable_of_big(gate) == [25_000, 45_000, 50_000]
@@ -246,7 +222,7 @@ test "a reserve that's set to 0 and back in one period keeps its debt" {
 }
 
 test "an ended reserve's late report goes to the common part, and not to a new reserve" {
-  var gate = company()
+  var gate = with_new_reserve()
   next_period()
   ticket = admit(edit gate, "small", 5000)
   gate.set_reserve("small", 0)
@@ -258,7 +234,7 @@ test "an ended reserve's late report goes to the common part, and not to a new r
 }
 
 test "a removed group's reserve is open to nobody, even a new group of that name" {
-  var gate = company()
+  var gate = with_new_reserve()
   next_period()
   gate.remove_group("small")
   gate.add_group("small", "company", per_half_second(1_000_000))
@@ -268,14 +244,14 @@ test "a removed group's reserve is open to nobody, even a new group of that name
 
 test "debts of the largest size pass to the common part without overflow" {
   most = u64.max_value()
-  var gate = company()
+  var gate = with_new_reserve()
   gate.set_quota("company", most)
   gate.set_quota("small", most)
   gate.set_reserve("small", most)
   next_period()
   for _ in 0..2 { gate.report(admit(edit gate, "small", 0), most) }
-  run(edit gate, "small", most - 1)
-  run(edit gate, "small", most)
+  run_exact(edit gate, "small", most - 1)
+  run_exact(edit gate, "small", most)
   end_reserve(edit gate, each(true, false))
   expect usable_of_big(gate) == [0, 0, 0]
   next_period()
@@ -301,7 +277,7 @@ Host is SharedGate {
 }
 
 test "a team with one worker keeps its reserve beside 32 workers that overrun"
-    with SharedGate = Host { gate: company() } {
+    with SharedGate = Host { gate: with_new_reserve() } {
   simulate(only: [], () => {
     sim.set_max_delay(0s)
     start = Clock.monotonic()
