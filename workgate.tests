@@ -1,45 +1,12 @@
 import sim
 import tasks
-
-// These stand in for the Rust crate, which keeps one Gate for all of its workers.
-port SharedGate {
-  try_admit(group: Str, expected_micros: Micros) -> Decision fails Refusal
-}
-
-fn admit(group: Str, expected_micros: Micros) -> Ticket fails Refusal {
-  loop {
-    match SharedGate.try_admit(group, expected_micros) {
-      :admitted(ticket) => return ticket
-      :wait(micros) => _ = Timer.sleep(Int(micros) * 1us)
-    }
-  }
-}
-
-shared type Host { gate: Gate }
-
-Host is SharedGate {
-  fn try_admit(edit self, group: Str, expected_micros: Micros) -> Decision fails Refusal {
-    @gate.try_admit(group, expected_micros)
-  }
-}
-
-fn Host.report(edit self, ticket: Ticket, actual: Micros) fails Refusal {
-  @gate.report(ticket, actual)
-}
-
-fn Host.abandon(edit self, ticket: Ticket) fails Refusal { @gate.abandon(ticket) }
-
-fn Host.set_quota(edit self, name: Str, quota: Micros) fails Refusal {
-  @gate.set_quota(name, quota)
-}
-
-fn Host.remove_group(edit self, name: Str) fails Refusal { @gate.remove_group(name) }
+import ./tests/helpers { Host, SharedGate, await_admission }
 
 fn share(quota: Duration, period: Duration) -> Share {
   Share { quota_micros: u64(quota.micros()), period_micros: u64(period.micros()) }
 }
 
-fn company() -> Host {
+fn new_host() -> Host {
   var gate = Gate()
   gate.add_group("company", none, share(100ms, 250ms))
   gate.add_group("ads", "company", share(200ms, 100ms))
@@ -47,13 +14,13 @@ fn company() -> Host {
   Host { gate }
 }
 
-with SharedGate = company()
+with SharedGate = new_host()
 
 fn elapsed() -> Duration { SharedGate.gate.now() * 1us }
 
 // Returns the time at which the unit was admitted.
 fn admitted_at(group: Str, expected: Duration) -> Duration {
-  _ = admit(group, u64(expected.micros()))
+  _ = await_admission(group, u64(expected.micros()))
   elapsed()
 }
 
@@ -69,14 +36,14 @@ test "a worker sleeps once, until the limiting ancestor's next period" {
 }
 
 test "a worker sleeps on through a period that an overrun has used up" {
-  ticket = admit("search", 30_000)
+  ticket = await_admission("search", 30_000)
   SharedGate.report(ticket, 70_000)
   expect admitted_at("search", 1ms) == 200ms
   expect SharedGate.gate.usable_micros("search") == 19_000
 }
 
 test "the overrun of a unit that ran for several periods is charged to the one after its report" {
-  ticket = admit("search", 10_000)
+  ticket = await_admission("search", 10_000)
   _ = tasks.sleep(520ms)
   SharedGate.report(ticket, 35_000)
   expect SharedGate.gate.usable_micros("search") == 30_000
@@ -88,7 +55,7 @@ test "the overrun of a unit that ran for several periods is charged to the one a
 
 test "a new quota doesn't reach back to periods that have ended" {
   // Periods 0 to 2 pay for 90 ms of this unit, which leaves 5 ms for period 3.
-  _ = admit("search", 95_000)
+  _ = await_admission("search", 95_000)
   _ = tasks.sleep(310ms)
   SharedGate.set_quota("search", 8000)
   expect SharedGate.gate.usable_micros("search") == 3000
@@ -103,7 +70,7 @@ test "periods are counted from when the gate was made, even for a group that's a
 }
 
 test "a sleeper holds nobody up, and sees a raised quota only when it wakes" {
-  _ = admit("search", 30_000)
+  _ = await_admission("search", 30_000)
   times = tasks.map_index(2, task => {
     if task == 0 { return admitted_at("search", 1ms) }
     _ = tasks.sleep(10ms)
@@ -115,10 +82,10 @@ test "a sleeper holds nobody up, and sees a raised quota only when it wakes" {
 }
 
 test "a sleeper whose group is removed is told when it wakes" {
-  _ = admit("search", 30_000)
+  _ = await_admission("search", 30_000)
   tasks.map_index(2, task => {
     if task == 0 {
-      expect admit("search", 1) fails :unknown_group("search")
+      expect await_admission("search", 1) fails :unknown_group("search")
       expect elapsed() == 100ms
     } else {
       _ = tasks.sleep(10ms)
@@ -128,7 +95,7 @@ test "a sleeper whose group is removed is told when it wakes" {
 }
 
 test "a wait that's given up charges nothing" {
-  _ = admit("search", 30_000)
+  _ = await_admission("search", 30_000)
   expect SharedGate.try_admit("search", 5000) == :wait(100_000)
   _ = tasks.sleep(100ms)
   expect SharedGate.gate.usable_micros("search") == 30_000
@@ -154,7 +121,7 @@ test "a team whose long units fail gets no more than its share" {
   taken = tasks.map_index(4, _ => {
     var total = 0s, units = 0
     while elapsed() < 20s {
-      ticket = admit("search", 2000)
+      ticket = await_admission("search", 2000)
       units += 1
       has_failed = units % 10 == 0
       time = if has_failed { 50ms } else { 2ms }
@@ -172,7 +139,7 @@ test "a team whose long units fail gets no more than its share" {
 }
 
 test "time that's given back goes to the next worker to ask, and wakes no sleeper" {
-  ticket = admit("search", 30_000)
+  ticket = await_admission("search", 30_000)
   times = tasks.map_index(2, task => {
     if task == 0 { return admitted_at("search", 1ms) }
     _ = tasks.sleep(10ms)
@@ -183,33 +150,11 @@ test "time that's given back goes to the next worker to ask, and wakes no sleepe
   expect times == [100ms, 10ms]
 }
 
-test "workers with careful estimates share their whole quota, and no more" {
-  simulate(only: [], () => {
-    sim.set_max_delay(0s)
-
-    // Each worker returns the period of each unit that it was admitted.
-    periods = tasks.map_index(4, _ => {
-      var admitted = List<Int>()
-      while elapsed() < 200ms {
-        ticket = admit("search", 10_000)
-        admitted.push(elapsed() / 100ms)
-        _ = tasks.sleep(2ms)
-        SharedGate.report(ticket, 2000)
-      }
-
-      admitted
-    })
-
-    all = periods.flat_map(admitted => admitted)
-    expect [0, 1].map(number => all.count(period => period == number)) == [15, 15]
-  })
-}
-
-// Returns how many of a backlog of 60 jobs are admitted in each of the first two periods, if this
-// many workers share them. Each job expects 10 ms and takes 2.
-fn jobs_admitted(workers: Size) -> List<Int> {
-  periods = tasks.map_index(workers, _ => List.filled_by(60 / workers, _ => {
-    ticket = admit("search", 10_000)
+// Returns how many jobs are admitted in each of the first two periods. Each expects 10 ms and takes
+// 2, and a worker asks for its next as soon as it has reported.
+fn jobs_admitted(workers: Size, jobs_each: Size) -> List<Int> {
+  periods = tasks.map_index(workers, _ => List.filled_by(jobs_each, _ => {
+    ticket = await_admission("search", 10_000)
     period = elapsed() / 100ms
     _ = tasks.sleep(2ms)
     SharedGate.report(ticket, 2000)
@@ -221,9 +166,19 @@ fn jobs_admitted(workers: Size) -> List<Int> {
 }
 
 test "with a task for each job, everyone who could use what's given back is asleep" {
-  expect jobs_admitted(60) == [3, 3]
+  expect jobs_admitted(workers: 60, jobs_each: 1) == [3, 3]
 }
 
 test "workers that ask again after each report use what's given back" {
-  expect jobs_admitted(each(1, 2, 4)) == [15, 15]
+  workers = each(1, 2, 4)
+  expect jobs_admitted(workers, jobs_each: 60 / workers) == [15, 15]
+}
+
+test "workers with careful estimates share their whole quota, and no more" {
+  simulate(only: [], () => {
+    sim.set_max_delay(0s)
+
+    // In some orders one worker gets nearly every turn, so none of them may run out of jobs.
+    expect jobs_admitted(workers: 4, jobs_each: 32) == [15, 15]
+  })
 }

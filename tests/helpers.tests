@@ -45,3 +45,39 @@ pub fn run(edit gate: Gate, name: Str, expected: Micros, actual: Micros) {
 pub fn run_exact(edit gate: Gate, name: Str, micros: Micros) {
   run(edit gate, name, micros, micros)
 }
+
+// These stand in for the Rust crate, which keeps one Gate for all of its workers.
+pub port SharedGate {
+  try_admit(name: Str, expected: Micros) -> Decision fails Refusal
+  report(ticket: Ticket, actual: Micros) fails Refusal
+}
+
+pub shared type Host { pub gate: Gate }
+
+pub Host is SharedGate {
+  fn try_admit(edit self, name: Str, expected: Micros) -> Decision fails Refusal {
+    @gate.try_admit(name, expected)
+  }
+
+  fn report(edit self, ticket: Ticket, actual: Micros) fails Refusal {
+    @gate.report(ticket, actual)
+  }
+}
+
+pub fn Host.abandon(edit self, ticket: Ticket) fails Refusal { @gate.abandon(ticket) }
+
+pub fn Host.set_quota(edit self, name: Str, quota: Micros) fails Refusal {
+  @gate.set_quota(name, quota)
+}
+
+pub fn Host.remove_group(edit self, name: Str) fails Refusal { @gate.remove_group(name) }
+
+// Starts a unit, after sleeping as often as the gate says.
+pub fn await_admission(name: Str, expected: Micros) -> Ticket fails Refusal {
+  loop {
+    match SharedGate.try_admit(name, expected) {
+      :admitted(ticket) => return ticket
+      :wait(micros) => _ = Timer.sleep(Int(micros) * 1us)
+    }
+  }
+}

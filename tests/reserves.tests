@@ -3,10 +3,10 @@
 import sim
 import tasks
 import ../budget { Micros, Share }
-import ../ledger { Decision, Refusal, Ticket }
 import ../workgate { Gate }
 import ./helpers {
-  admit, all_usable, company, next_period, per_half_second, run_exact, usable_next,
+  Host, SharedGate, admit, all_usable, company, next_period, per_half_second, run_exact,
+  usable_next,
 }
 
 // Returns a gate in period 0, in which small's reserve has just been set.
@@ -256,24 +256,6 @@ test "debts of the largest size pass to the common part without overflow" {
   expect usable_of_big(gate) == [0, 0, 0]
   next_period()
   expect gate.usable_micros("big") == 1
-}
-
-// This stands in for the Rust crate, which keeps one Gate for all of its workers.
-port SharedGate {
-  try_admit(name: Str, expected: Micros) -> Decision fails Refusal
-  report(ticket: Ticket, actual: Micros) fails Refusal
-}
-
-shared type Host { gate: Gate }
-
-Host is SharedGate {
-  fn try_admit(edit self, name: Str, expected: Micros) -> Decision fails Refusal {
-    @gate.try_admit(name, expected)
-  }
-
-  fn report(edit self, ticket: Ticket, actual: Micros) fails Refusal {
-    @gate.report(ticket, actual)
-  }
 }
 
 test "a team with one worker keeps its reserve beside 32 workers that overrun"
