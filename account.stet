@@ -1,14 +1,14 @@
 // One group's quota, split into parts: each child's reserve, and the common part that's left.
 // A reserve is brought up to date when it's next used, so only pausing and resuming visit them all.
 
-import ./budget { Budget, Instant, Micros, Period, Share, Total }
+import ./budget { Budget, Instant, Micros, Period, PeriodNumber, Share, Total }
 
 // Tells one of a group's children from any other that it has ever had.
 pub type Child = distinct u64
 
-// The part that paid for a unit. A reserve is known by its `since`, in case it ends and the child
-// is given another.
-pub type Payer = common | reserve(Instant)
+// The part that paid for a unit. A reserve is known by its `began_after`, in case it ends and the
+// child is given another.
+pub type Payer = common | reserve(PeriodNumber)
 
 pub type Reserve {
   // Its size in the period that its budget describes. That's the budget's quota, except in a pause.
@@ -16,23 +16,23 @@ pub type Reserve {
   // The size that was last set, which applies from the next period.
   pub readonly next_size: Micros = 0,
   // The last period in which the child had no reserve.
-  pub readonly since: Instant = 0,
+  pub readonly began_after: PeriodNumber = 0,
   pub readonly budget: Budget = Budget(0),
 }
-  claim @budget.quota <= @size and @since <= @budget.period_number
+  claim @budget.quota <= @size and @began_after <= @budget.period_number
   claim @size > 0 or (@budget.charged() == 0 and @budget.overrun == 0)
 
 // Returns the reserve as it stands in one of its parent's periods.
-fn Reserve.in_period(self, period_number: Instant, is_paused: Bool) -> Reserve {
+fn Reserve.in_period(self, period_number: PeriodNumber, is_paused: Bool) -> Reserve {
   claim if period_number <= @budget.period_number { identical(result, self) }
   claim if period_number > @budget.period_number {
     result.size == @next_size
       and result.next_size == @next_size
       and result.budget.period_number == period_number
       and if @next_size == 0 {
-        result.since > @since and result.budget.charged() == 0
+        result.began_after > @began_after and result.budget.charged() == 0
       } else {
-        result.since == @since
+        result.began_after == @began_after
           and identical(
             result.budget,
             @budget.in_period(period_number, if is_paused { 0 } else { @next_size }),
@@ -44,7 +44,7 @@ fn Reserve.in_period(self, period_number: Instant, is_paused: Bool) -> Reserve {
 
   // It has ended, and the common part has taken over what it owed.
   if @next_size == 0 {
-    return Reserve { since: period_number, budget: Budget(0).in_period(period_number, 0) }
+    return Reserve { began_after: period_number, budget: Budget(0).in_period(period_number, 0) }
   }
 
   budget = @budget.in_period(period_number, if is_paused { 0 } else { @next_size })
@@ -52,17 +52,21 @@ fn Reserve.in_period(self, period_number: Instant, is_paused: Bool) -> Reserve {
 }
 
 // Returns what the reserve will pass to the common part when this period ends.
-fn Reserve.passed_on(self, period_number: Instant) -> Total {
-  claim result == @owes_at_end(period_number)
+fn Reserve.passed_on(self, period_number: PeriodNumber) -> Total {
+  claim result == @passed_on_spec(period_number)
 
   if @next_size == 0 and @budget.period_number == period_number { @budget.owed() } else { 0 }
 }
 
-spec fn Reserve.owes_at_end(self, period_number: Instant) -> Int {
-  if @next_size == 0 and @budget.period_number == period_number { @budget.carried() } else { 0 }
+spec fn Reserve.passed_on_spec(self, period_number: PeriodNumber) -> Int {
+  if @next_size == 0 and @budget.period_number == period_number { @budget.owed_spec() } else { 0 }
 }
 
-// Its `where` makes a sum overflow as it's stored, if ever, and not when a later period is read.
+// What one group has spent and owes, in its common part and in each child's reserve.
+//
+// A reserve that ends passes its debt to the common part as the next period starts. Starting a
+// period mustn't visit every reserve, so the `owed_by_` totals keep that debt ready. The `where`
+// makes their sum overflow as it's stored, if ever, and not when a later period is read.
 pub type Account {
   pub readonly quota: Micros,
   pub readonly period: Period,
@@ -75,25 +79,29 @@ pub type Account {
   // The total of the reserves in this period, and as last set.
   pub readonly reserved: Micros = 0,
   pub readonly next_reserved: Micros = 0,
-  // What's owed by the reserves that were last set to 0, and by those of the children that were
-  // removed in this period. The common part takes both over when the period ends.
-  pub readonly ending_owe: Total = 0,
-  pub readonly removed_owe: Total = 0,
-  // A removed child's reserve isn't kept, but it pays some of its debt if a pause ends.
-  pub readonly removed_owe_if_resumed: Total = 0,
-} where common.debt + common.overrun <= i128.max_value() - ending_owe - removed_owe
-  claim @ending_owe == @reserves.values().sum(reserve => reserve.owes_at_end(@common.period_number))
+  // What's owed by the reserves that were last set to 0. They're still in `reserves`, and can be
+  // used or set again until the period ends, so this follows each change to one.
+  pub readonly owed_by_ending: Total = 0,
+  // What's owed by the reserves of the children that were removed in this period. Those leave
+  // `reserves` at once, so that they take no memory, and only this total is kept.
+  pub readonly owed_by_removed: Total = 0,
+  // What that total becomes if a pause ends in this period. Each reserve would pay as much as its
+  // own size has room for, which a total can't tell, so this is worked out as each is removed.
+  pub readonly owed_by_removed_if_resumed: Total = 0,
+} where common.debt + common.overrun <= i128.max_value() - owed_by_ending - owed_by_removed
+  claim @owed_by_ending
+    == @reserves.values().sum(reserve => reserve.passed_on_spec(@common.period_number))
   claim @next_reserved == @reserves.values().sum(reserve => reserve.next_size)
   claim @quota == 0 or @next_reserved <= @quota
   claim @common.quota == max(@quota - @reserved, 0)
   claim every _, reserve in @reserves { reserve.fits(@common.period_number, @quota, @reserved) }
-  claim @quota == 0 or @removed_owe == @removed_owe_if_resumed
+  claim @quota == 0 or @owed_by_removed == @owed_by_removed_if_resumed
   // With no reserves, the common part is the whole account.
   claim @reserved > 0 or @admitted == @common.admitted
 
 // True if a reserve isn't ahead of its parent's period, is paused just when its parent is, and is
 // no larger in that period than the total of the reserves.
-spec fn Reserve.fits(self, period_number: Instant, quota: Micros, reserved: Micros) -> Bool {
+spec fn Reserve.fits(self, period_number: PeriodNumber, quota: Micros, reserved: Micros) -> Bool {
   @budget.period_number <= period_number
     and @budget.quota == (if quota == 0 { 0 } else { @size })
     and (if @budget.period_number == period_number { @size } else { @next_size }) <= reserved
@@ -103,7 +111,7 @@ pub fn Account.new(share: Share) -> Account {
   claim result.quota == share.quota_micros and result.period == share.period_micros
   claim identical(result.common, Budget(share.quota_micros))
   claim result.admitted == 0 and result.reserved == 0 and result.next_reserved == 0
-  claim result.ending_owe == 0 and result.removed_owe == 0
+  claim result.owed_by_ending == 0 and result.owed_by_removed == 0
 
   Account {
     quota: share.quota_micros,
@@ -123,15 +131,19 @@ fn common_quota(quota: Micros, reserved: Micros) -> Micros {
   if reserved < quota { quota - reserved } else { 0 }
 }
 
-fn Account.period_number_at(self, now: Instant) -> Instant {
+fn Account.period_number_at(self, now: Instant) -> PeriodNumber {
   max(now / Int(@period), @common.period_number)
 }
 
-fn Account.common_in(self, period_number: Instant) -> Budget {
-  @common.in_period(period_number, common_quota(@quota, @next_reserved), @ending_owe + @removed_owe)
+fn Account.common_in(self, period_number: PeriodNumber) -> Budget {
+  @common.in_period(
+    period_number,
+    common_quota(@quota, @next_reserved),
+    @owed_by_ending + @owed_by_removed,
+  )
 }
 
-fn Account.reserve_in(self, child: Child, period_number: Instant) -> Reserve {
+fn Account.reserve_in(self, child: Child, period_number: PeriodNumber) -> Reserve {
   (@reserves.get(child) else Reserve {}).in_period(period_number, @quota == 0)
 }
 
@@ -149,7 +161,7 @@ fn Account.put(edit self, child: Child, reserve: Reserve) {
 
   was = @reserves.put(child, reserve) else Reserve {}
   @next_reserved = @next_reserved - was.next_size + reserve.next_size
-  @ending_owe += reserve.passed_on(@common.period_number) - was.passed_on(@common.period_number)
+  @owed_by_ending += reserve.passed_on(@common.period_number) - was.passed_on(@common.period_number)
 }
 
 // True if the quota, and every reserve but that of `child`, are as they were in this same period.
@@ -157,8 +169,8 @@ spec fn Account.keeps_all_but(self, child: Child?, was: Account) -> Bool {
   @quota == was.quota
     and @period == was.period
     and @reserved == was.reserved
-    and @removed_owe == was.removed_owe
-    and @removed_owe_if_resumed == was.removed_owe_if_resumed
+    and @owed_by_removed == was.owed_by_removed
+    and @owed_by_removed_if_resumed == was.owed_by_removed_if_resumed
     and @keeps_other_reserves(child, was)
 }
 
@@ -182,7 +194,7 @@ spec fn Account.only_touches_reserve(self, child: Child, was: Account) -> Bool {
 }
 
 spec fn Reserve.is_same_share(self, was: Reserve) -> Bool {
-  @size == was.size and @next_size == was.next_size and @since == was.since
+  @size == was.size and @next_size == was.next_size and @began_after == was.began_after
 }
 
 // Settles any periods that have ended since the account was used.
@@ -193,9 +205,9 @@ pub fn Account.catch_up(edit self, now: Instant) {
   @common = @common_in(period_number)
   @admitted = 0
   @reserved = @next_reserved
-  @ending_owe = 0
-  @removed_owe = 0
-  @removed_owe_if_resumed = 0
+  @owed_by_ending = 0
+  @owed_by_removed = 0
+  @owed_by_removed_if_resumed = 0
 }
 
 // Returns the account as it stands at `now`. It makes a copy, so it's only for claims.
@@ -208,11 +220,11 @@ pub fn Account.as_of(self, now: Instant) -> Account {
   claim if period_number > @common.period_number {
     result.admitted == 0
       and result.reserved == @next_reserved
-      and result.ending_owe == 0
-      and result.removed_owe == 0
+      and result.owed_by_ending == 0
+      and result.owed_by_removed == 0
       and identical(
         result.common,
-        @common.in_period(period_number, result.common.quota, @ending_owe + @removed_owe),
+        @common.in_period(period_number, result.common.quota, @owed_by_ending + @owed_by_removed),
       )
   }
 
@@ -264,7 +276,7 @@ pub fn Account.charge(edit self, child: Child?, expected: Micros) -> Payer {
       reserve.budget.charge(expected)
       @put(owner, reserve)
       @admitted += expected
-      return :reserve(reserve.since)
+      return :reserve(reserve.began_after)
     }
   }
 
@@ -283,7 +295,7 @@ pub spec fn Account.is_charged(
 ) -> Bool {
   @admitted == was.admitted + expected
     and if child is some(owner) and was.reserve(owner).budget.remaining() > 0 {
-      payer == :reserve(was.reserve(owner).since)
+      payer == :reserve(was.reserve(owner).began_after)
         and @reserve(owner).budget.is_charged(expected, was.reserve(owner).budget)
         and @only_touches_reserve(owner, was)
     } else {
@@ -293,9 +305,9 @@ pub spec fn Account.is_charged(
 
 // True if `payer` is the reserve that the child has now.
 fn Account.is_paying(self, child: Child, payer: Payer) -> Bool {
-  claim result == (payer == :reserve(@reserve(child).since) and @reserve(child).size > 0)
+  claim result == (payer == :reserve(@reserve(child).began_after) and @reserve(child).size > 0)
 
-  payer is :reserve(since) and @reserve(child).size > 0 and @reserve(child).since == since
+  payer is :reserve(number) and @reserve(child).size > 0 and @reserve(child).began_after == number
 }
 
 // Settles what a unit really took with the part that paid. If that was a reserve that has ended, or
@@ -352,8 +364,8 @@ pub fn Account.set_quota(edit self, quota: Micros) {
 
   was_paused = @quota == 0
   if was_paused != (quota == 0) {
-    @ending_owe = pause_or_resume(edit @reserves, @common.period_number, was_paused)
-    if was_paused { @removed_owe = @removed_owe_if_resumed }
+    @owed_by_ending = pause_or_resume(edit @reserves, @common.period_number, was_paused)
+    if was_paused { @owed_by_removed = @owed_by_removed_if_resumed }
   }
 
   @quota = quota
@@ -363,7 +375,7 @@ pub fn Account.set_quota(edit self, quota: Micros) {
 // Pauses every reserve, or resumes them all if they were paused. Returns what the ending ones owe.
 fn pause_or_resume(
   edit reserves: Map<Child, Reserve>,
-  period_number: Instant,
+  period_number: PeriodNumber,
   was_paused: Bool,
 ) -> Total {
   claim every child: Child {
@@ -378,9 +390,9 @@ fn pause_or_resume(
 
   claim reserves.values().sum(reserve => reserve.next_size)
     == (old reserves).values().sum(reserve => reserve.next_size)
-  claim result == reserves.values().sum(reserve => reserve.owes_at_end(period_number))
+  claim result == reserves.values().sum(reserve => reserve.passed_on_spec(period_number))
 
-  var ending_owe: Total = 0
+  var owed_by_ending: Total = 0
   for at in 0..reserves.size {
     invariant reserves.keys() == (old reserves).keys()
     invariant every i in 0..at {
@@ -394,16 +406,16 @@ fn pause_or_resume(
 
     invariant reserves.values().sum(reserve => reserve.next_size)
       == (old reserves).values().sum(reserve => reserve.next_size)
-    invariant ending_owe
-      == reserves.values()[..at].sum(reserve => reserve.owes_at_end(period_number))
+    invariant owed_by_ending
+      == reserves.values()[..at].sum(reserve => reserve.passed_on_spec(period_number))
 
     var reserve = reserves.value_at(at).in_period(period_number, was_paused)
     reserve.budget.set_quota(if was_paused { reserve.size } else { 0 })
-    ending_owe += reserve.passed_on(period_number)
+    owed_by_ending += reserve.passed_on(period_number)
     reserves.value_at(at) = reserve
   }
 
-  ending_owe
+  owed_by_ending
 }
 
 spec fn Reserve.is_switched(self, was: Reserve, was_paused: Bool) -> Bool {
@@ -417,8 +429,9 @@ pub spec fn Account.has_new_quota(self, quota: Micros, was: Account) -> Bool {
     and @admitted == was.admitted
     and @reserved == was.reserved
     and @next_reserved == was.next_reserved
-    and @removed_owe == (if quota == 0 { was.removed_owe } else { was.removed_owe_if_resumed })
-    and @removed_owe_if_resumed == was.removed_owe_if_resumed
+    and @owed_by_removed
+      == (if quota == 0 { was.owed_by_removed } else { was.owed_by_removed_if_resumed })
+    and @owed_by_removed_if_resumed == was.owed_by_removed_if_resumed
     and @common.has_new_quota(@common.quota, was.common)
     and every child: Child {
       reserve = @reserve(child)
@@ -467,11 +480,11 @@ pub fn Account.remove_child(edit self, child: Child, now: Instant) {
   var reserve = @reserve(child)
   @reserves.swap_remove(child)
   @next_reserved -= reserve.next_size
-  @ending_owe -= reserve.passed_on(@common.period_number)
+  @owed_by_ending -= reserve.passed_on(@common.period_number)
 
-  @removed_owe += reserve.budget.owed()
+  @owed_by_removed += reserve.budget.owed()
   reserve.budget.set_quota(reserve.size)
-  @removed_owe_if_resumed += reserve.budget.owed()
+  @owed_by_removed_if_resumed += reserve.budget.owed()
 }
 
 // True if the child has no reserve, what it owed is kept for the common part, and every other part
@@ -483,9 +496,10 @@ pub spec fn Account.has_closed(self, child: Child, before: Account, now: Instant
   closed = was.reserve(child)
   resumed_debt = min(closed.budget.debt, max(closed.budget.charged() - closed.size, 0))
   not @has_had_reserve(child)
-    and @removed_owe == was.removed_owe + closed.budget.carried()
-    and @removed_owe_if_resumed == was.removed_owe_if_resumed + resumed_debt + closed.budget.overrun
-    and @ending_owe == was.ending_owe - closed.owes_at_end(was.common.period_number)
+    and @owed_by_removed == was.owed_by_removed + closed.budget.owed_spec()
+    and @owed_by_removed_if_resumed
+      == was.owed_by_removed_if_resumed + resumed_debt + closed.budget.overrun
+    and @owed_by_ending == was.owed_by_ending - closed.passed_on_spec(was.common.period_number)
     and @next_reserved == was.next_reserved - closed.next_size
     and @quota == was.quota
     and @period == was.period

@@ -10,6 +10,9 @@ pub type Period = u64 where 1 <= it <= 1 << 60
 // A time since the gate was made. The upper limit is the monotonic clock's.
 pub type Instant = Int where 0 <= it <= 1 << 53
 
+// Which of a group's periods it is, counting from 0. None is shorter than a microsecond.
+pub type PeriodNumber = Int where 0 <= it <= 1 << 53
+
 // A sum of Micros. It would take 2^63 of the largest to overflow it.
 pub type Total = i128 where it >= 0
 
@@ -19,7 +22,7 @@ pub data Share { quota_micros: Micros, period_micros: Period }
 pub type Budget {
   pub readonly quota: Micros,
   // The period that the fields below describe. It only moves when the budget is next used.
-  pub readonly period_number: Instant = 0,
+  pub readonly period_number: PeriodNumber = 0,
   // What this period's quota has paid for. It's above the quota only if that was lowered since.
   pub readonly used: Micros = 0,
   // What has been charged, but didn't fit in the quota.
@@ -45,14 +48,14 @@ pub fn Budget.new(quota: Micros) -> Budget {
 // Everything that counts against this period: the debt that it began with, and its own units.
 pub spec fn Budget.charged(self) -> Int { @used + @debt }
 
-// What the next period will be charged before it admits anything.
-pub spec fn Budget.carried(self) -> Int { @debt + @overrun }
-
+// Returns what the next period will be charged before it admits anything.
 pub fn Budget.owed(self) -> Total {
-  claim result == @carried()
+  claim result == @owed_spec()
 
   @debt + @overrun
 }
+
+pub spec fn Budget.owed_spec(self) -> Int { @debt + @overrun }
 
 // How far this period's charges go past its quota.
 pub spec fn Budget.excess(self) -> Int { max(@charged() - @quota, 0) }
@@ -68,7 +71,7 @@ pub fn Budget.remaining(self) -> Micros {
 // The first of those is also charged `inherited`.
 pub fn Budget.in_period(
   self,
-  period_number: Instant,
+  period_number: PeriodNumber,
   quota: Micros,
   inherited: Total = 0,
 ) -> Budget {
@@ -78,7 +81,7 @@ pub fn Budget.in_period(
   claim if ended > 0 {
     result.period_number == period_number
       and result.quota == quota
-      and result.charged() == max(@carried() + inherited - (ended - 1) * quota, 0)
+      and result.charged() == max(@owed_spec() + inherited - (ended - 1) * quota, 0)
       and result.debt == result.excess()
       and result.overrun == 0
       and result.admitted == 0

@@ -283,12 +283,12 @@ pub fn a_period_starts_with_each_reserve_whole(
   group = ledger.groups.find(name) else return proof_only(true)
   parent = ledger.parents.owner_of(group) else return proof_only(true)
   account = ledger.groups.at(parent).account
-  size = ledger.reserve(name)
+  size = ledger.reserve_size(name)
   usable = ledger.remaining([group, parent], 1, now)
 
   // Nothing has used the parent yet in this period, and any periods in between were idle.
   spec idle_periods = now / Int(account.period) - account.common.period_number - 1
-  spec owed = max(account.reserve(as_child(group)).budget.carried() - idle_periods * size, 0)
+  spec owed = max(account.reserve(as_child(group)).budget.owed_spec() - idle_periods * size, 0)
   proof_only(account.quota == 0 or idle_periods < 0 or usable >= size - owed)
 }
 
@@ -319,7 +319,7 @@ pub fn a_changed_reserve_leaves_the_same_debt(
   spec is_same_total = next.common.charged() + reserve.budget.charged()
     == unchanged.common.charged() + unchanged.reserve(child).budget.charged()
   spec is_kept =
-    reserve.size == 0 or reserve.budget.charged() == current.reserve(child).budget.carried()
+    reserve.size == 0 or reserve.budget.charged() == current.reserve(child).budget.owed_spec()
   spec spares_sibling =
     sibling == child or identical(next.reserve(sibling), unchanged.reserve(sibling))
   proof_only(is_same_total and is_kept and spares_sibling)

@@ -262,7 +262,7 @@ spec fn Ledger.has_room(self, parent: Id<Group>, child: Id<Group>, size: Micros)
 }
 
 // Returns a group's reserve, as it was last set.
-pub fn Ledger.reserve(self, name: Str) -> Micros fails Refusal {
+pub fn Ledger.reserve_size(self, name: Str) -> Micros fails Refusal {
   claim succeeds == @has(name)
   claim if succeeds and @groups.find(name) is some(id) {
     result

@@ -69,10 +69,15 @@ export fn Gate.set_reserve(edit self, name: Str, reserve_micros: Micros) fails R
 
 // Returns a group's reserve as it was last set, in microseconds.
 export fn Gate.reserve_micros(self, name: Str) -> Micros fails Refusal {
-  claim if succeeds { last Ledger.reserve returned result } else { Ledger.reserve failed _ }
-  claim before Ledger.reserve(_, group) { group == name }
+  claim if succeeds {
+    last Ledger.reserve_size returned result
+  } else {
+    Ledger.reserve_size failed _
+  }
 
-  @ledger.reserve(name)
+  claim before Ledger.reserve_size(_, group) { group == name }
+
+  @ledger.reserve_size(name)
 }
 
 // Returns the smallest remaining quota among a group and its ancestors, in microseconds.
