@@ -2,6 +2,7 @@
 // A reserve is brought up to date when it's next used, so only pausing and resuming visit them all.
 
 import ./budget { Budget, Instant, Micros, Period, PeriodNumber, Share, Total }
+import ./reserve { Reserve }
 
 // Tells one of a group's children from any other that it has ever had.
 pub type Child = distinct u64
@@ -9,58 +10,6 @@ pub type Child = distinct u64
 // The part that paid for a unit. A reserve is known by its `began_after`, in case it ends and the
 // child is given another.
 pub type Payer = common | reserve(PeriodNumber)
-
-pub type Reserve {
-  // Its size in the period that its budget describes. That's the budget's quota, except in a pause.
-  pub readonly size: Micros = 0,
-  // The size that was last set, which applies from the next period.
-  pub readonly next_size: Micros = 0,
-  // The last period in which the child had no reserve.
-  pub readonly began_after: PeriodNumber = 0,
-  pub readonly budget: Budget = Budget(0),
-}
-  claim @budget.quota <= @size and @began_after <= @budget.period_number
-  claim @size > 0 or (@budget.charged() == 0 and @budget.overrun == 0)
-
-// Returns the reserve as it stands in one of its parent's periods.
-fn Reserve.in_period(self, period_number: PeriodNumber, is_paused: Bool) -> Reserve {
-  claim if period_number <= @budget.period_number { identical(result, self) }
-  claim if period_number > @budget.period_number {
-    result.size == @next_size
-      and result.next_size == @next_size
-      and result.budget.period_number == period_number
-      and if @next_size == 0 {
-        result.began_after > @began_after and result.budget.charged() == 0
-      } else {
-        result.began_after == @began_after
-          and identical(
-            result.budget,
-            @budget.in_period(period_number, if is_paused { 0 } else { @next_size }),
-          )
-      }
-  }
-
-  if period_number <= @budget.period_number { return self }
-
-  // It has ended, and the common part has taken over what it owed.
-  if @next_size == 0 {
-    return Reserve { began_after: period_number, budget: Budget(0).in_period(period_number, 0) }
-  }
-
-  budget = @budget.in_period(period_number, if is_paused { 0 } else { @next_size })
-  Reserve { ..self, size: @next_size, budget }
-}
-
-// Returns what the reserve will pass to the common part when this period ends.
-fn Reserve.passed_on(self, period_number: PeriodNumber) -> Total {
-  claim result == @passed_on_spec(period_number)
-
-  if @next_size == 0 and @budget.period_number == period_number { @budget.owed() } else { 0 }
-}
-
-spec fn Reserve.passed_on_spec(self, period_number: PeriodNumber) -> Int {
-  if @next_size == 0 and @budget.period_number == period_number { @budget.owed_spec() } else { 0 }
-}
 
 // What one group has spent and owes, in its common part and in each child's reserve.
 //
@@ -99,14 +48,6 @@ pub type Account {
   // With no reserves, the common part is the whole account.
   claim @reserved > 0 or @admitted == @common.admitted
 
-// True if a reserve isn't ahead of its parent's period, is paused just when its parent is, and is
-// no larger in that period than the total of the reserves.
-spec fn Reserve.fits(self, period_number: PeriodNumber, quota: Micros, reserved: Micros) -> Bool {
-  @budget.period_number <= period_number
-    and @budget.quota == (if quota == 0 { 0 } else { @size })
-    and (if @budget.period_number == period_number { @size } else { @next_size }) <= reserved
-}
-
 pub fn Account.new(share: Share) -> Account {
   claim result.quota == share.quota_micros and result.period == share.period_micros
   claim identical(result.common, Budget(share.quota_micros))
@@ -144,7 +85,7 @@ fn Account.common_in(self, period_number: PeriodNumber) -> Budget {
 }
 
 fn Account.reserve_in(self, child: Child, period_number: PeriodNumber) -> Reserve {
-  (@reserves.get(child) else Reserve {}).in_period(period_number, @quota == 0)
+  (@reserves.get(child) else Reserve()).in_period(period_number, @quota == 0)
 }
 
 // Returns a child's reserve as it stands in the account's period. Its size is 0 if there's none.
@@ -159,7 +100,7 @@ fn Account.put(edit self, child: Child, reserve: Reserve) {
   claim identical(@common, old @common) and @admitted == old @admitted
   claim @next_reserved == old @next_reserved - (old self).next_size(child) + reserve.next_size
 
-  was = @reserves.put(child, reserve) else Reserve {}
+  was = @reserves.put(child, reserve) else Reserve()
   @next_reserved = @next_reserved - was.next_size + reserve.next_size
   @owed_by_ending += reserve.passed_on(@common.period_number) - was.passed_on(@common.period_number)
 }
@@ -191,10 +132,6 @@ spec fn Account.only_touches_reserve(self, child: Child, was: Account) -> Bool {
     and @next_reserved == was.next_reserved
     and identical(@common, was.common)
     and @reserve(child).is_same_share(was.reserve(child))
-}
-
-spec fn Reserve.is_same_share(self, was: Reserve) -> Bool {
-  @size == was.size and @next_size == was.next_size and @began_after == was.began_after
 }
 
 // Settles any periods that have ended since the account was used.
@@ -273,7 +210,7 @@ pub fn Account.charge(edit self, child: Child?, expected: Micros) -> Payer {
   if @reserved > 0 and child is some(owner) {
     var reserve = @reserve(owner)
     if reserve.budget.remaining() > 0 {
-      reserve.budget.charge(expected)
+      reserve.charge(expected)
       @put(owner, reserve)
       @admitted += expected
       return :reserve(reserve.began_after)
@@ -325,7 +262,7 @@ pub fn Account.report(
   is_late = admitted_at / Int(@period) != @common.period_number
   if child is some(owner) and @is_paying(owner, payer) {
     var reserve = @reserve(owner)
-    reserve.budget.report(expected, actual, is_late)
+    reserve.report(expected, actual, is_late)
     @put(owner, reserve)
   } else {
     @common.report(expected, actual, is_late)
@@ -410,16 +347,12 @@ fn pause_or_resume(
       == reserves.values()[..at].sum(reserve => reserve.passed_on_spec(period_number))
 
     var reserve = reserves.value_at(at).in_period(period_number, was_paused)
-    reserve.budget.set_quota(if was_paused { reserve.size } else { 0 })
+    reserve.switch(was_paused)
     owed_by_ending += reserve.passed_on(period_number)
     reserves.value_at(at) = reserve
   }
 
   owed_by_ending
-}
-
-spec fn Reserve.is_switched(self, was: Reserve, was_paused: Bool) -> Bool {
-  @is_same_share(was) and @budget.has_new_quota(if was_paused { @size } else { 0 }, was.budget)
 }
 
 // True if the account has this quota, and has only paid as much debt as that has room for.
@@ -456,12 +389,14 @@ pub fn Account.set_reserve(edit self, child: Child, size: Micros) {
   proved require @allows_reserve(child, size)
   claim @has_new_reserve(child, size, old self)
 
-  @put(child, Reserve { ..@reserve(child), next_size: size })
+  var reserve = @reserve(child)
+  reserve.set_next_size(size)
+  @put(child, reserve)
 }
 
 // True if the child's reserve was last set to `size`, and every part's budget is as it `was`.
 pub spec fn Account.has_new_reserve(self, child: Child, size: Micros, was: Account) -> Bool {
-  identical(@reserve(child), Reserve { ..was.reserve(child), next_size: size })
+  @reserve(child).has_next_size(size, was.reserve(child))
     and identical(@common, was.common)
     and @admitted == was.admitted
     and @keeps_all_but(child, was)
@@ -477,14 +412,13 @@ pub fn Account.remove_child(edit self, child: Child, now: Instant) {
   if not @has_had_reserve(child) { return }
 
   @catch_up(now)
-  var reserve = @reserve(child)
+  reserve = @reserve(child)
   @reserves.swap_remove(child)
   @next_reserved -= reserve.next_size
   @owed_by_ending -= reserve.passed_on(@common.period_number)
 
   @owed_by_removed += reserve.budget.owed()
-  reserve.budget.set_quota(reserve.size)
-  @owed_by_removed_if_resumed += reserve.budget.owed()
+  @owed_by_removed_if_resumed += reserve.owed_if_resumed()
 }
 
 // True if the child has no reserve, what it owed is kept for the common part, and every other part
