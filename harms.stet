@@ -1,4 +1,9 @@
 // Harms that must never happen, each proved of several calls of the real functions.
+//
+// A claim can't make a call that edits its argument. So a rule about such calls is a function that
+// makes them, for any arguments, and claims to return true. It returns early in the cases that the
+// rule isn't about, and its last expression is the rule. Each returns a `ProofOnly<Bool>`, which
+// lets the rule use spec functions. A rule that needs no edits is a `proof fn`. Nothing here runs.
 
 part of ledger
 
@@ -17,29 +22,32 @@ pub fn a_wait_is_never_too_long(
   expected: Micros,
   now: Instant,
   later: Instant,
-) -> Bool {
+) -> ProofOnly<Bool> {
   claim succeeds and result
 
-  decision = ledger.try_admit(name, expected, now) catch _ { return true }
-  :wait(wait) = decision else return true
-  if later < now or later - now >= Int(wait) { return true }
+  decision = ledger.try_admit(name, expected, now) catch _ { return proof_only(true) }
+  :wait(wait) = decision else return proof_only(true)
+  if later < now or later - now >= Int(wait) { return proof_only(true) }
 
-  // The group that set the wait is still in the same period, so it's still spent.
   chain = ledger.chain(ledger.find(name))
-  for at, id in chain {
-    invariant every seen in 0..at {
-      not (ledger.is_spent(chain, seen, now)
-        and wait == ledger.groups.at(chain[seen]).account.time_to_next_period(now))
-    }
+  usable = ledger.usable(name, later)
 
-    if ledger.remaining(chain, at, now) == 0
-        and ledger.groups.at(id).account.time_to_next_period(now) == wait {
-      proof a_period_does_not_reopen_by_itself(ledger.groups.at(id).account, now, later)
-      return ledger.remaining(chain, at, later) == 0 and ledger.usable(name, later) == 0
+  // A group whose next period starts as the wait ends is still in the same one.
+  prove every id in chain {
+    account = ledger.groups.at(id).account
+    wait != account.time_to_next_period(now) or identical(account.as_of(later), account.as_of(now))
+  } by {
+    a_period_does_not_reopen_by_itself(ledger.groups.at(id).account, now, later)
+  }
+
+  spec limiting_group_stays_spent = every at in 0..chain.size {
+    if ledger.is_spent(chain, at, now)
+        and wait == ledger.groups.at(chain[at]).account.time_to_next_period(now) {
+      ledger.is_spent(chain, at, later)
     }
   }
 
-  false
+  proof_only(limiting_group_stays_spent and usable == 0)
 }
 
 proof fn a_period_does_not_reopen_by_itself(account: Account, now: Instant, later: Instant) {
@@ -48,41 +56,41 @@ proof fn a_period_does_not_reopen_by_itself(account: Account, now: Instant, late
   }
 }
 
-// Removing a group changes no other group's chain of ancestors, or its usable time in the period
-// under way. If it has no reserve, that holds later too, and if it never had one, at any moment.
+// Removing a group changes no other group's chain of ancestors. Nor does it change their usable
+// time, except as the removed group's reserve passes to the common part.
 pub fn a_removal_changes_no_other_group(
   before: Ledger,
   removed: Str,
   other: Str,
   removed_at: Instant,
   now: Instant,
-) -> Bool {
+) -> ProofOnly<Bool> {
   claim succeeds and result
 
-  if other == removed { return true }
-  group = before.groups.find(other) else return true
+  if other == removed { return proof_only(true) }
+  group = before.groups.find(other) else return proof_only(true)
   var after = copy before
-  after.remove_group(removed, removed_at) catch _ { return true }
+  after.remove_group(removed, removed_at) catch _ { return proof_only(true) }
 
   gone = before.find(removed)
-  var may_change = false
-  if before.parents.owner_of(gone) is some(parent) {
-    account = before.groups.at(parent).account
-    reserve = account.as_of(removed_at).reserve(as_child(gone))
-    may_change = account.has_had_reserve(as_child(gone))
-      and (reserve.size > 0 or reserve.next_size > 0 or now < removed_at)
-      and now / Int(account.period) != removed_at / Int(account.period)
+  spec keeps_time = if before.parents.owner_of(gone) is some(parent) {
+    passes_nothing_on(before.groups.at(parent).account, as_child(gone), removed_at, now)
+  } else {
+    true
   }
 
+  // The loop only leads the prover along the chain, one group at a time.
   chain = before.chain(group)
   chain_after = after.chain(group)
   for at, id in chain {
     invariant at <= chain_after.size and chain_after.get(at) == chain.get(at)
     invariant every done in 0..at {
-      may_change or after.remaining(chain, done, now) == before.remaining(chain, done, now)
+      if keeps_time {
+        after.remaining(chain, done, now) == before.remaining(chain, done, now)
+      }
     }
 
-    proof closing_no_reserve_changes_nothing(
+    proof passing_nothing_on_changes_nothing(
       before.groups.at(id).account,
       after.groups.at(id).account,
       as_child(gone),
@@ -90,17 +98,33 @@ pub fn a_removal_changes_no_other_group(
       removed_at,
       now,
     )
-    if chain_after[at] != id
-        or (not may_change
-          and after.remaining(chain, at, now) != before.remaining(chain, at, now)) {
-      return false
-    }
   }
 
-  chain_after == chain and (may_change or after.usable(other, now) == before.usable(other, now))
+  usable = after.usable(other, now)
+  was_usable = before.usable(other, now)
+  proof_only(chain_after == chain and if keeps_time { usable == was_usable })
 }
 
-proof fn closing_no_reserve_changes_nothing(
+// True if removing a child can have passed no time or debt to its parent's common part by `now`.
+spec fn passes_nothing_on(
+  account: Account,
+  gone: Child,
+  removed_at: Instant,
+  now: Instant,
+) -> Bool {
+  // A group that never had a reserve leaves its parent's account untouched.
+  if not account.has_had_reserve(gone) { return true }
+
+  // A reserve passes nothing on until the parent's period ends.
+  if now / Int(account.period) == removed_at / Int(account.period) { return true }
+
+  // One that had already ended has nothing more to pass on. The removal still brings the account
+  // up to date, so this says nothing of earlier periods.
+  reserve = account.as_of(removed_at).reserve(gone)
+  reserve.size == 0 and reserve.next_size == 0 and removed_at <= now
+}
+
+proof fn passing_nothing_on_changes_nothing(
   before: Account,
   after: Account,
   gone: Child,
@@ -108,12 +132,8 @@ proof fn closing_no_reserve_changes_nothing(
   removed_at: Instant,
   now: Instant,
 ) {
-  spec was = before.as_of(removed_at)
-  spec had_none = was.reserve(gone).size == 0 and was.reserve(gone).next_size == 0
-
   claim if after.has_closed(gone, before, removed_at)
-      and had_none
-      and removed_at <= now
+      and passes_nothing_on(before, gone, removed_at, now)
       and child != gone {
     after.as_of(now).left(child) == before.as_of(now).left(child)
   }
@@ -132,54 +152,74 @@ pub fn an_abandoned_unit_pays_for_its_time_and_not_its_wait(
   told_to_wait: Instant?,
   admitted: Instant,
   abandoned: Instant,
-) -> Bool {
+) -> ProofOnly<Bool> {
   claim succeeds and result
 
-  group = before.groups.find(name) else return true
+  group = before.groups.find(name) else return proof_only(true)
   chain = before.chain(group)
-  id = chain.get(at) else return true
+  id = chain.get(at) else return proof_only(true)
   child = child_below(chain, at)
 
-  var ledger = copy before
-  if told_to_wait is some(time) and ledger.try_admit(name, expected, time) is not :wait(_) {
-    return true
+  // The worker may be told to wait first. It's then admitted, and later abandons its unit.
+  var running = copy before
+  if told_to_wait is some(time) and running.try_admit(name, expected, time) is not :wait(_) {
+    return proof_only(true)
   }
 
-  :admitted(ticket) = ledger.try_admit(name, expected, admitted) else return true
-  paid_at_once =
-    charged(ledger.groups.at(id).account, child) - charged(before.account(id, admitted), child)
+  :admitted(ticket) = running.try_admit(name, expected, admitted) else return proof_only(true)
+  var after = copy running
+  after.abandon(ticket, abandoned)
+
+  // These are the group's account before and after each of those two calls.
+  spec uncharged = before.groups.at(id).account.as_of(admitted)
+  spec charged = running.groups.at(id).account
+  spec unsettled = charged.as_of(abandoned)
+  spec settled = after.groups.at(id).account
+  spec paid_at_once = charges_of_payers(charged, child) - charges_of_payers(uncharged, child)
+  spec paid_later = overruns_of_payers(settled, child) - overruns_of_payers(unsettled, child)
+
+  // Admission charges the estimate.
   prove paid_at_once == expected
-  prove ledger.unit(ticket) is some(unit)
-    and unit.chain == chain
-    and child_below(unit.chain, at) == child
 
-  overrun_before = overrun(ledger.account(id, abandoned), child)
-  spec running = ledger
-  ledger.abandon(ticket, abandoned)
-  prove running.unit(ticket) is some(unit)
-    and ledger.is_settled(at, unit, unit.cost_if_abandoned(abandoned), running, abandoned)
-  spec account = ledger.groups.at(id).account
-  spec was = running.account(id, abandoned)
-  spec extra = max(abandoned - admitted - expected, 0)
-  prove running.unit(ticket) is some(unit)
-    and account.is_settled(
-      child,
-      payer_at(unit.payers, at),
-      expected,
-      unit.cost_if_abandoned(abandoned),
-      admitted,
-      was,
-    )
-  prove if child is some(owner) {
-    account.common.overrun + account.reserve(owner).budget.overrun
-      == was.common.overrun + was.reserve(owner).budget.overrun + extra
-  } else {
-    account.common.overrun == was.common.overrun + extra
+  // Abandoning settles the unit at this group, which makes the rest of its time an overrun.
+  prove paid_later == max(abandoned - admitted - expected, 0) by {
+    if running.unit(ticket) is some(unit) {
+      cost = unit.cost_if_abandoned(abandoned)
+      payer = payer_at(unit.payers, at)
+      prove unit.chain == chain
+      prove after.is_settled(at, unit, cost, running, abandoned)
+      settling_adds_just_the_overrun(unsettled, settled, child, payer, expected, cost, admitted)
+    }
   }
 
-  paid_later = overrun(ledger.groups.at(id).account, child) - overrun_before
+  proof_only(paid_at_once + paid_later == max(expected, abandoned - admitted))
+}
 
-  paid_at_once + paid_later == max(i128(expected), i128(abandoned - admitted))
+// Returns the total charged to the parts that could pay for a unit that comes through `child`.
+spec fn charges_of_payers(account: Account, child: Child?) -> Int {
+  in_reserve = if child is some(owner) { account.reserve(owner).budget.charged() } else { 0 }
+  account.common.charged() + in_reserve
+}
+
+// Returns the total of the overruns that have been reported to those parts in this period.
+spec fn overruns_of_payers(account: Account, child: Child?) -> Int {
+  in_reserve = if child is some(owner) { account.reserve(owner).budget.overrun } else { 0 }
+  account.common.overrun + in_reserve
+}
+
+proof fn settling_adds_just_the_overrun(
+  before: Account,
+  after: Account,
+  child: Child?,
+  payer: Payer,
+  expected: Micros,
+  actual: Micros,
+  admitted: Instant,
+) {
+  claim if after.is_settled(child, payer, expected, actual, admitted, before) {
+    overruns_of_payers(after, child)
+      == overruns_of_payers(before, child) + max(actual - expected, 0)
+  }
 }
 
 // At each group in a unit's chain, a report takes no time from anyone, and gives nobody more than
@@ -322,20 +362,12 @@ pub fn a_changed_reserve_leaves_the_same_debt(
     reserve.size == 0 or reserve.budget.charged() == current.reserve(child).budget.owed_spec()
   spec spares_sibling =
     sibling == child or identical(next.reserve(sibling), unchanged.reserve(sibling))
+
+  // Proving the three together takes a long search.
+  prove is_same_total
+  prove is_kept
+  prove spares_sibling
   proof_only(is_same_total and is_kept and spares_sibling)
 }
 
 pub type ReserveChange = resize(Micros) | remove
-
-// Returns the total charged to the parts that could pay for a unit that comes through `child`.
-fn charged(account: Account, child: Child?) -> i128 {
-  in_common = account.common.debt + account.common.used
-  budget = account.reserve(child else return in_common).budget
-  in_common + budget.debt + budget.used
-}
-
-// Returns the total of the overruns that those parts have been reported in this period.
-fn overrun(account: Account, child: Child?) -> i128 {
-  in_common = account.common.overrun
-  in_common + account.reserve(child else return in_common).budget.overrun
-}
