@@ -202,7 +202,7 @@ pub fn Account.remaining(self, child: Child?, now: Instant) -> Micros {
 // Charges the whole of an admitted unit to one part.
 pub fn Account.charge(edit self, child: Child?, expected: Micros) -> Payer {
   proved require @left(child) > 0
-  claim @is_charged(child, expected, result, old self)
+  claim @has_charged_part(child, expected, result, old self)
 
   // Without this unit, the period's admissions are still below the quota.
   claim @admitted - expected < @quota
@@ -223,7 +223,7 @@ pub fn Account.charge(edit self, child: Child?, expected: Micros) -> Payer {
 }
 
 // True if the right part has been charged `expected` more than it `was`, and nothing else has.
-pub spec fn Account.is_charged(
+pub spec fn Account.has_charged_part(
   self,
   child: Child?,
   expected: Micros,
@@ -257,7 +257,7 @@ pub fn Account.report(
   actual: Micros,
   admitted_at: Instant,
 ) {
-  claim @is_settled(child, payer, expected, actual, admitted_at, old self)
+  claim @has_settled_part(child, payer, expected, actual, admitted_at, old self)
 
   is_late = admitted_at / Int(@period) != @common.period_number
   if child is some(owner) and @is_paying(owner, payer) {
@@ -273,7 +273,7 @@ pub fn Account.report(
 
 // True if just one part has changed since it `was`, by settling the unit. The unused time comes off
 // the period's admissions too, but only if the unit was one of them.
-pub spec fn Account.is_settled(
+pub spec fn Account.has_settled_part(
   self,
   child: Child?,
   payer: Payer,

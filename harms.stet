@@ -187,7 +187,7 @@ pub fn an_abandoned_unit_pays_for_its_time_and_not_its_wait(
       cost = unit.cost_if_abandoned(abandoned)
       payer = payer_at(unit.payers, at)
       prove unit.chain == chain
-      prove after.is_settled(at, unit, cost, running, abandoned)
+      prove after.has_settled_group(at, unit, cost, running, abandoned)
       settling_adds_just_the_overrun(unsettled, settled, child, payer, expected, cost, admitted)
     }
   }
@@ -216,7 +216,7 @@ proof fn settling_adds_just_the_overrun(
   actual: Micros,
   admitted: Instant,
 ) {
-  claim if after.is_settled(child, payer, expected, actual, admitted, before) {
+  claim if after.has_settled_part(child, payer, expected, actual, admitted, before) {
     overruns_of_payers(after, child)
       == overruns_of_payers(before, child) + max(actual - expected, 0)
   }

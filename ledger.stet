@@ -118,6 +118,15 @@ spec fn Ledger.keeps(self, id: Id<Group>, before: Ledger) -> Bool {
     and @parents.owner_of(id) == before.parents.owner_of(id)
 }
 
+// True if the same groups stand at the same depths as `before`, and all but these are unchanged.
+spec fn Ledger.only_touches(self, touched: [Id<Group>], before: Ledger) -> Bool {
+  every id: Id<Group> {
+    @groups.has(id) == before.groups.has(id)
+      and (not @groups.has(id) or @groups.at(id).depth == before.groups.at(id).depth)
+      and (touched.has(id) or @keeps(id, before))
+  }
+}
+
 // True if every name but this one stands for the same group as it did `before`, or still for none.
 spec fn Ledger.keeps_other_names(self, name: Str, before: Ledger) -> Bool {
   every other: Text {
@@ -381,7 +390,7 @@ pub fn Ledger.try_admit(edit self, name: Str, expected: Micros, now: Instant) ->
   claim if succeeds and result is :admitted(ticket) and @unit(ticket) is some(unit) {
     every at in 0..groups.size {
       not before.is_spent(groups, at, now)
-        and @is_charged(groups, at, expected, payer_at(unit.payers, at), before, now)
+        and @has_charged_group(groups, at, expected, payer_at(unit.payers, at), before, now)
     }
   }
 
@@ -402,15 +411,10 @@ pub fn Ledger.try_admit(edit self, name: Str, expected: Micros, now: Instant) ->
 
   var payers = List<Payer>()
   for at, id in chain {
-    invariant every other: Id<Group> {
-      @groups.has(other) == before.groups.has(other)
-        and (not @groups.has(other) or @groups.at(other).depth == before.groups.at(other).depth)
-        and (chain[..at].has(other) or @keeps(other, before))
-    }
-
+    invariant @only_touches(chain[..at], before)
     invariant payers.size <= at
     invariant every done in 0..at {
-      @is_charged(chain, done, expected, payer_at(payers, done), before, now)
+      @has_charged_group(chain, done, expected, payer_at(payers, done), before, now)
     }
 
     edit group = @groups.at(id)
@@ -426,7 +430,7 @@ pub fn Ledger.try_admit(edit self, name: Str, expected: Micros, now: Instant) ->
 }
 
 // True if a group has been charged `expected` more than it had `before`, and nothing else.
-spec fn Ledger.is_charged(
+spec fn Ledger.has_charged_group(
   self,
   chain: [Id<Group>],
   at: Int,
@@ -436,7 +440,7 @@ spec fn Ledger.is_charged(
   now: Instant,
 ) -> Bool {
   was = before.account(chain[at], now)
-  @groups.at(chain[at]).account.is_charged(child_below(chain, at), expected, payer, was)
+  @groups.at(chain[at]).account.has_charged_part(child_below(chain, at), expected, payer, was)
 }
 
 fn Ledger.unit(self, ticket: Ticket) -> read Unit? { @running.get(Id.from_number(u64(ticket))) }
@@ -448,7 +452,7 @@ pub fn Ledger.report(edit self, ticket: Ticket, actual: Micros, now: Instant) fa
   claim succeeds == (before.unit(ticket) is not none) and @unit(ticket) is none
   claim if fails { identical(self, before) }
   claim @keeps_other_tickets(ticket, before)
-  claim if before.unit(ticket) is some(unit) { @has_settled(unit, actual, before, now) }
+  claim if before.unit(ticket) is some(unit) { @has_settled_chain(unit, actual, before, now) }
 
   unit = @running.remove(Id.from_number(u64(ticket))) else fail :unknown_ticket
 
@@ -456,14 +460,9 @@ pub fn Ledger.report(edit self, ticket: Ticket, actual: Micros, now: Instant) fa
   is_removed = not @groups.has(unit.chain[0])
   taken = if is_removed { max(actual, unit.expected) } else { actual }
   for at, id in unit.chain {
-    invariant every other: Id<Group> {
-      @groups.has(other) == before.groups.has(other)
-        and (not @groups.has(other) or @groups.at(other).depth == before.groups.at(other).depth)
-        and (unit.chain[..at].has(other) or @keeps(other, before))
-    }
-
+    invariant @only_touches(unit.chain[..at], before)
     invariant every done in 0..at {
-      if before.groups.has(unit.chain[done]) { @is_settled(done, unit, actual, before, now) }
+      if before.groups.has(unit.chain[done]) { @has_settled_group(done, unit, actual, before, now) }
     }
 
     edit group = @groups.get(id) else continue
@@ -494,7 +493,7 @@ pub fn Ledger.abandon(edit self, ticket: Ticket, now: Instant) fails Refusal {
   claim if fails { identical(self, before) }
   claim @keeps_other_tickets(ticket, before)
   claim if before.unit(ticket) is some(unit) {
-    @has_settled(unit, unit.cost_if_abandoned(now), before, now)
+    @has_settled_chain(unit, unit.cost_if_abandoned(now), before, now)
   }
 
   unit = @unit(ticket) else fail :unknown_ticket
@@ -503,9 +502,15 @@ pub fn Ledger.abandon(edit self, ticket: Ticket, now: Instant) fails Refusal {
 }
 
 // True if the unit is settled with each group in its chain that remains, and with no other.
-spec fn Ledger.has_settled(self, unit: Unit, actual: Micros, before: Ledger, now: Instant) -> Bool {
+spec fn Ledger.has_settled_chain(
+  self,
+  unit: Unit,
+  actual: Micros,
+  before: Ledger,
+  now: Instant,
+) -> Bool {
   (every at in 0..unit.chain.size {
-    if before.groups.has(unit.chain[at]) { @is_settled(at, unit, actual, before, now) }
+    if before.groups.has(unit.chain[at]) { @has_settled_group(at, unit, actual, before, now) }
   })
     and every id: Id<Group> {
       if not (unit.chain.has(id) and before.groups.has(id)) { @keeps(id, before) }
@@ -513,7 +518,7 @@ spec fn Ledger.has_settled(self, unit: Unit, actual: Micros, before: Ledger, now
 }
 
 // True if a group has settled what the unit took, and is otherwise as it was `before`.
-spec fn Ledger.is_settled(
+spec fn Ledger.has_settled_group(
   self,
   at: Int,
   unit: Unit,
@@ -524,7 +529,7 @@ spec fn Ledger.is_settled(
   taken = if before.groups.has(unit.chain[0]) { actual } else { max(actual, unit.expected) }
   account = @groups.at(unit.chain[at]).account
   was = before.account(unit.chain[at], now)
-  account.is_settled(
+  account.has_settled_part(
     child_below(unit.chain, at),
     payer_at(unit.payers, at),
     unit.expected,
