@@ -186,7 +186,6 @@ pub fn an_abandoned_unit_pays_for_its_time_and_not_its_wait(
     if running.unit(ticket) is some(unit) {
       cost = unit.cost_if_abandoned(abandoned)
       payer = payer_at(unit.payers, at)
-      prove unit.chain == chain
       prove after.has_settled_group(at, unit, cost, running, abandoned)
       settling_adds_just_the_overrun(unsettled, settled, child, payer, expected, cost, admitted)
     }
@@ -363,7 +362,10 @@ pub fn a_changed_reserve_leaves_the_same_debt(
   spec spares_sibling =
     sibling == child or identical(next.reserve(sibling), unchanged.reserve(sibling))
 
-  // Proving the three together takes a long search.
+  // The next period starts with all that these parts owed, however the change has divided it.
+  prove owed_with(after, child) == owed_with(current, child) by { cases change }
+  proof the_next_period_is_charged_what_is_owed(after, child, later)
+  proof the_next_period_is_charged_what_is_owed(current, child, later)
   prove is_same_total
   prove is_kept
   prove spares_sibling
@@ -371,3 +373,18 @@ pub fn a_changed_reserve_leaves_the_same_debt(
 }
 
 pub type ReserveChange = resize(Micros) | remove
+
+// Returns what the common part and one child's reserve will owe between them as the period ends.
+spec fn owed_with(account: Account, child: Child) -> Int {
+  reserve = account.reserve(child)
+  kept = if reserve.next_size > 0 { reserve.budget.owed_spec() } else { 0 }
+  account.common.owed_spec() + account.owed_by_ending + account.owed_by_removed + kept
+}
+
+proof fn the_next_period_is_charged_what_is_owed(account: Account, child: Child, later: Instant) {
+  spec next = account.as_of(later)
+
+  claim if later / Int(account.period) == account.common.period_number + 1 {
+    next.common.charged() + next.reserve(child).budget.charged() == owed_with(account, child)
+  }
+}
