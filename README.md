@@ -1,118 +1,153 @@
 # workgate
 
-A gate that a Rust worker awaits before each unit of work. Groups are nested, and each has a quota of time in every period, such as 30 ms in each 100 ms. A worker is admitted at once if its group and all of that group's ancestors have quota left, and otherwise it sleeps until the limiting one's next period. Groups can be added and removed, and quotas changed, while workers run. A team can also reserve part of its parent's quota. NOTES.md has the exact rules.
+Workgate is a Rust library that shares out working time among the teams of a batch system. Each team gets a quota of time in every period, such as 30 ms in each 100 ms. Before each piece of work, a worker awaits the gate. The call returns at once if the team has time left, and otherwise it sleeps until a later period.
 
-## Using it
-Build the library, and try the example, in which two teams share a company's quota:
+The accounting is written in Stet, whose compiler proves its rules. The sleeping and locking are written in Rust, and are only tested.
 
-    stet release --lib rust workgate.stet -o dist/rust
-    cargo run --manifest-path hosts/rust/Cargo.toml --example batch
+## Getting started
+Run these from this folder. The first builds the library, and the second runs an example in which two teams share a company's quota for two seconds.
 
-Then add `workgate = { path = "…/hosts/rust" }` to your dependencies. All times are in microseconds.
+```sh
+stet release --lib rust workgate.stet -o dist/rust
+cargo run --manifest-path hosts/rust/Cargo.toml --example batch
+```
+
+To use the gate in your own program, add `workgate = { path = "…/hosts/rust" }` to its dependencies, with the path to this folder in place of the dots. Here is a whole program. All times in the API are in microseconds.
 
 ```rust
+use std::time::{Duration, Instant};
 use workgate::{block_on, Error, Gate, Share};
 
 fn main() -> Result<(), Error> {
+    let per_100_ms = |quota_micros| Share { quota_micros, period_micros: 100_000 };
+    let start = Instant::now();
     let gate = Gate::new()?; // Clone it for each worker, or share a reference.
-    gate.add_group("company", None, Share { quota_micros: 50_000, period_micros: 100_000 })?;
-    gate.add_group("search", Some("company"), Share { quota_micros: 30_000, period_micros: 100_000 })?;
+    gate.add_group("company", None, per_100_ms(50_000))?;
+    gate.add_group("search", Some("company"), per_100_ms(30_000))?;
 
-    // Any executor will do in place of block_on.
+    // If your program has an executor, use that in place of block_on.
     block_on(async {
-        for _ in 0..10 {
-            let permit = gate.admit("search", 10_000).await?;
-            // Do the unit of work here, and time it.
-            permit.report(12_000)?;
+        for job in 1..=9 {
+            let permit = gate.admit("search", 10_000).await?; // It expects to take 10 ms.
+            println!("job {job} starts at {} ms", start.elapsed().as_millis());
+
+            let began = Instant::now();
+            std::thread::sleep(Duration::from_millis(10)); // This stands for the work.
+            permit.report(began.elapsed().as_micros() as u64)?;
         }
         Ok(())
     })
 }
 ```
 
-A `Gate` also has `set_quota`, `remove_group` and `usable_micros`. Dropping an `admit` future charges nothing.
+Search's quota has room for three of these jobs in a period, so they start at about 0, 10 and 20 ms, then at 100, 110 and 120, and then at 200, 210 and 220.
 
-A permit that's reported costs what was reported. One that's dropped without a report, as when a job times out, panics or returns an error, costs the larger of its estimate and the time since it was admitted. So **a worker that finds nothing to do should report 0**, and not just drop its permit.
+## Everyday use
+### Groups and quotas
+A *group* is a team, a company or anything else that has a quota and a period. Groups are nested, and work counts against its own group and each of that group's ancestors. A group's *usable time* is the smallest remaining quota among all of those, so a child's quota may be larger than its parent's, but the parent still limits it. Quota that a period leaves unused is lost.
 
-- Admitting and reporting a unit that needn't wait took about 0.7 µs, three groups deep. It grows with the depth, and not with the number of siblings that have reserves. Pausing or resuming a group visits each of its children's reserves, which took 20 ms for a million.
+You can call `add_group`, `remove_group`, `set_quota` and `usable_micros` while workers run. A new quota applies at once, and a quota of 0 *pauses* a group.
 
-## When sleepers wake
-On an idle machine a sleeper wakes about 0.2 ms after the period starts. Use periods well above that, since a worker that sleeps through a period loses its quota.
+### Running a unit of work
+A *unit* is one piece of work. A worker calls `admit` with its group and an *estimate*, which is how long it expects the unit to take. If the group has any usable time, the unit is admitted, its estimate is charged, and the worker gets a *permit*. Otherwise the worker sleeps until each group whose quota is spent has started a new period, and then asks again. Dropping the `admit` future gives up the wait, and charges nothing.
 
-Only memory limits how many workers can sleep. Each sleeper asks again in every period, so a large backlog with a short period keeps your executor busy.
+The last unit that a period admits may expect more than the time that's left. That one is called a *crossing unit*. Whatever doesn't fit becomes *debt*, which later periods pay from their quota before they admit anything.
 
-**A crowd in one group doesn't delay another.** Groups whose sleepers are due take turns, and wake one each. Within a group, those who have waited longest are woken first, and the last of a crowd waits for the rest.
+When the work is done, the worker reports how long it took, and that's what the unit costs.
+- If it took longer than its estimate, the difference is an *overrun*. That's charged to the period after the report, and what that period can't pay is carried on as debt.
+- If it finished early, its group and each ancestor get the difference back at once, and it clears their debt first. So a careful estimate only holds time while the unit runs.
+- If the permit is dropped without a report, as when a job times out, panics or returns an error, the unit costs the larger of its estimate and the time since it was admitted. So a worker that's admitted and then finds nothing to do should report 0, which gives back the whole estimate.
 
-**A crowd that's spread over very many groups does.** A sleeper may wait for one wake in every other group that's due, in any gate, and each takes about 0.5 µs. So it woke 1 ms late when 1,000 groups were due at the same moment, 6 ms late with 10,000, and 40 ms late with 100,000. Keep a large backlog in a few groups, or give its groups a long period so that this is rare.
+### Arranging your workers
+Start a few workers that last, and have each take its jobs from a shared queue. A worker should get its job first, then await `admit`, do the work and report, and then go straight on to its next job. That way, someone is awake to use the time that early finishes give back.
 
-**It doesn't matter who slept before.** Sleepers are woken by a thread with their own priority and cores. The first sleeper with each such setting starts one, which lasts as long as the process. If a group's sleepers differ, the highest priority among them wakes them all.
-
-**On a busy machine, use each gate from threads that all have the same priority and cores.** The system can stop a background thread while it holds a lock, and nothing makes it resume sooner. Everyone in that gate then waits for it, and so may other gates' sleepers if it shares a group with a normal worker. That's rare unless its units are tiny: beside 16 spinning threads, a worker at nice 19 with empty units cost a team 30 of 100 periods if they shared a gate, and none if they didn't. Outside Linux one thread wakes everybody, so there the rule is for the whole process.
-
-**After a fork, make a new gate in the child.** One that was made before the fork may hang there, and so may its sleepers and permits, even as they're dropped. The parent carries on as before.
-
-## What finishing early gives back
-When a unit reports less than its estimate, its group and each ancestor get the difference back at once. So a careful estimate only holds time while the unit runs. A report of 0 gives back the whole estimate.
-
-- The time goes back to the part that paid, whether that's a reserve or the common part, and clears that part's debt first. It never comes off an overrun that's reported in the same period.
-- The next worker to ask can use it. A worker that's already asleep sleeps on until the next period, and what nobody has used by then is lost.
-- A unit that's reported in a later period than the one that admitted it still clears debt, and frees the time that debt took from the period under way. It never lets that period admit more than its quota.
-- A dropped permit gives nothing back, and neither does a unit whose group has been removed.
-
-**That time is only used if someone asks after the report, in the same period.** A team with 30 ms, whose units expect 10 ms and take 2, gets 15 of them in a period if each worker asks again as soon as it has reported. With one task for each job of a backlog it gets 3, because the rest all ask while those three run, and go back to sleep.
-
-So start a few workers that last, and have each take its jobs from a shared queue:
+### Protecting a small team
+A quota is only a ceiling, so a team with many workers can use up its company's time before a sibling asks. A *reserve* keeps some of each of the parent's periods for one child.
 
 ```rust
-while let Some(job) = jobs.next() {
-    let permit = gate.admit("search", 10_000).await?;
-    let took_micros = job.run().await;
-    permit.report(took_micros)?;
+use workgate::{Error, Gate, Share};
+
+fn main() -> Result<(), Error> {
+    let per_100_ms = |quota_micros| Share { quota_micros, period_micros: 100_000 };
+    let gate = Gate::new()?;
+    gate.add_group("company", None, per_100_ms(50_000))?;
+    gate.add_group("big", Some("company"), per_100_ms(50_000))?;
+    gate.add_group("small", Some("company"), per_100_ms(50_000))?;
+
+    gate.set_reserve("small", 20_000)?; // It applies from company's next period.
+    assert_eq!(gate.reserve_micros("small")?, 20_000);
+    Ok(())
 }
 ```
 
-If each job has to be its own task, have it take one of a few places in a semaphore before it asks, and keep that until it has reported. Three workers or places are enough here, since the quota only admits three estimates at once. If units outlast a period, only closer estimates help.
-
-## Protecting a small team
-A quota is only a ceiling, so a team with many workers can use up its company's time before a sibling asks. A reserve keeps part of each of the parent's periods for one child:
-
-```rust
-let per_100_ms = |quota_micros| Share { quota_micros, period_micros: 100_000 };
-gate.add_group("company", None, per_100_ms(50_000))?;
-gate.add_group("big", Some("company"), per_100_ms(50_000))?;
-gate.add_group("small", Some("company"), per_100_ms(50_000))?;
-
-gate.set_reserve("small", 20_000)?; // It applies from company's next period.
-assert_eq!(gate.reserve_micros("small")?, 20_000);
-```
-
-Company's quota now has two parts: 20 ms that only small can use, and a common 30 ms for big, for company's own workers, and for small once its reserve is spent. Each part pays its own debts, so big's overruns never come out of small's 20 ms. What small doesn't use is lost, and not lent to big, so reserve no more than it needs.
+Company's quota now has two *parts*. The reserve is 20 ms that only small can use. The *common part* is the other 30 ms, which is for big, for company's own workers, and for small once its reserve is spent. One part pays for the whole of a unit, and gets back what that unit doesn't use. Each part also pays its own debts, so big's overruns never come out of small's 20 ms.
 
 A raise that would take the reserves past the parent's quota is refused, and so is a quota below their total, except for 0. To end a reserve, set it to 0 or remove its group. When the parent's next period starts, its time and its debt pass to the common part.
 
+## Limits
+### Estimates and reports
+**The gate trusts what workers report,** and can't stop a unit once it's admitted. A permit that's never reported or dropped, because its job hangs or leaks it, has only paid its estimate.
+
+**Units that expect 0 are admitted without limit while any time is left.** What they report is only charged from the next period, so give each unit a real estimate.
+
+**Time that's given back is only used if someone asks after the report, in the same period.** A worker that's already asleep sleeps on until the next period, and what nobody has used by then is lost. Say a team has 30 ms, and its units expect 10 ms and take 2. It gets 15 of them in a period if each worker asks again as soon as it has reported. With one task for each job of a backlog it gets 3, because the rest all ask while those three run, and go back to sleep. So use a few workers that last. If each job has to be its own task, have it take one of a few places in a semaphore before it asks, and keep that until it has reported. Three workers or places are enough here, since the quota only admits three estimates at once.
+
+**A late report can't give back as much.** A report is *late* if an earlier period admitted its unit. It still clears debt, and frees the time that debt took from the period under way, but it never lets that period admit more than its quota. If units outlast a period, only closer estimates help.
+
+**An idle loop that asks and reports 0 never yields,** since it's always admitted at once, so it keeps its executor's thread. A large estimate there can also halve a sibling's time, because a sibling that asks while that estimate is held may be sent to sleep. Beside such a loop, a sibling got about 22 ms of the company's 50 when the estimate was 30 ms, and 49 when it was 2 ms. Wait for a job before you ask the gate.
+
+### Changing groups
+**Raising a quota, even for a moment, pays off debt for good.** The extra time goes to the debt at once, and putting the quota back doesn't restore it. Only raise a quota as far as you're willing to forgive.
+
+**Removing a group leaves its running units' estimates, and its reserve's debt, for its siblings to wait out.** Its units no longer give anything back. So if one expects 10 s, in a company with 50 ms in each 100, the siblings have nothing for 20 s, however soon it finishes. Let a group's units report, and its reserve pay off its debt, before you remove it.
+
+**A sleeper only sees a change when it wakes.** If you resume a group or raise its quota, its sleepers still wait for the next period.
+
+### Reserves
+**An unused reserve is lost,** and isn't lent to a sibling, so reserve no more than a team needs.
+
+**A reserve's debt is paid only by that reserve, so a small reserve lets a large overrun all but escape the parent's quota.** If a team reserves 1 ms of its company's 50, and one of its units overruns by 100 ms, the company pays that off at 1 ms a period. The other 49 ms stay open, even to that team. The overrun still counts in full against the team's own quota, so keep that close to what the team should get.
+
 **The common part's debt waits for as long as reserves take the whole quota.** Nothing is left for it to pay with, so it's still owed when the common part next has time, however much later that is.
 
-**What can still cut a reserve short:**
-- **Every sibling's crossing unit,** however small or exact, and those of the parent's own workers. See below.
-- **The team's own debt,** from its overruns, its dropped permits, and its units that crossed the reserve.
-- **The team's own quota,** and that of any group between it and the worker.
-- **The ancestors above its parent.** A reserve only protects a team from its siblings, so give the parent a reserve too if it has busy siblings of its own.
-- **An admin** who pauses the parent, or lowers its quota partway through a period.
+**A reserve can still be cut short,** in five ways.
+- Any crossing unit of a sibling, or of the parent's own workers, can take from it, however small or exact that unit is. The next limit says how much.
+- The reserve has to pay the team's own debt, from its overruns, its dropped permits, and its units that crossed the reserve.
+- The team's own quota still applies, and so does that of any group between it and the worker.
+- The ancestors above its parent still limit it. A reserve only protects a team from its siblings, so give the parent a reserve too if it has busy siblings of its own.
+- An admin may pause the parent, or lower its quota partway through a period.
 
-**How much crossing units can take.** In each period, one unit can cross each sibling's reserve, and one more the common part. Each can go past by almost its whole estimate, and all of that counts against the parent's quota. So together they can take up to **the sum of the largest estimates, one for each sibling with a reserve and one for the common part**, and that can be the whole reserve.
+**Crossing units can together take a whole reserve.** In each period, one unit can cross each sibling's reserve, and one more the common part. Each can go past by almost its whole estimate, and all of that counts against the parent's quota. So together they can take up to the sum of the largest estimates, one for each sibling with a reserve and one for the common part.
 - One large unit is enough. If big is admitted a unit that expects 45 ms, company has at most 5 ms left in that period, for anyone, until that unit reports less.
 - So are many small ones. Say 21 teams each reserve 20 ms, which is all of the company's quota, and 20 of them run exact units of 3 ms. Each of those gets to 21 ms, which leaves nothing for the last team if it asks after them. On real threads it averaged 9 ms a period.
 
 A crossing unit takes nothing from the reserve in later periods, but new ones can cross in each. So it's the sum that has to be small beside the reserve, and not each estimate. More common time doesn't help, since busy siblings use that too. What does help is to raise the parent's quota by the sum, and reserve that for a child that has no workers.
 
+### Waking and speed
+**A sleeper wakes about 0.2 ms after the period starts,** on an idle machine. Use periods well above that, since a worker that sleeps through a period loses its quota.
+
+**Each sleeper asks again in every period.** Only memory limits how many workers can sleep, but a large backlog with a short period keeps your executor busy.
+
+**A crowd of sleepers that's spread over very many groups delays others.** A crowd in one group doesn't, because groups whose sleepers are due take turns, and wake one each. Within a group, those who have waited longest are woken first, and the last of a crowd waits for the rest. So a sleeper may wait for one wake in every other group that's due, in any gate, and each takes about 0.5 µs. It woke 1 ms late when 1,000 groups were due at the same moment, 6 ms late with 10,000, and 40 ms late with 100,000. Keep a large backlog in a few groups, or give its groups a long period so that this is rare.
+
+**An executor that polls a task inside `wake` works, but that task's work delays other sleepers.** The work then runs on the thread that wakes them, which all gates share. Use an executor whose `wake` only queues the task or signals its thread, as `block_on`'s does.
+
+**On a busy machine, use each gate from threads that all have the same priority and cores.** The system can stop a background thread while it holds a lock, and nothing makes it resume sooner. Everyone in that gate then waits for it, and so may other gates' sleepers if it shares a group with a normal worker. That's rare unless its units are tiny: beside 16 spinning threads, a worker at nice 19 with empty units cost a team 30 of 100 periods if they shared a gate, and none if they didn't. Outside Linux one thread wakes everybody, so there the rule is for the whole process.
+
+**Each priority and set of cores that a sleeper has had costs a thread,** which lasts as long as the process. On Linux, sleepers are woken by a thread with their own priority and cores, so it doesn't matter who slept before. If a group's sleepers differ, the highest priority among them wakes them all. If the system refuses such a thread, `admit` panics.
+
+**After a fork, make a new gate in the child.** One that was made before the fork may hang there, and so may its sleepers and permits, even as they're dropped. The parent carries on as before.
+
+**Admission gets slower as groups are nested deeper.** Admitting and reporting a unit that needn't wait took about 0.7 µs, three groups deep. It doesn't grow with the number of siblings that have reserves. Pausing or resuming a group does visit each of its children's reserves, which took 20 ms for a million.
+
 ## What's proved
-These hold for any tree of groups, at any time. A group's *chain* is itself and its ancestors. Its quota is split into *parts*: each child's reserve, and the common part, which is all the rest.
+These hold for any tree of groups, at any time. A group's *chain* is itself and its ancestors. A period's *admissions* are the estimates of the units that it has admitted, less what those have given back.
 
 **Admission**
 - Usable time is the smallest remaining quota in the chain, and a unit is admitted exactly when that's above 0.
 - A remaining quota is what's left of the common part and of the reserve that the unit comes through, but never more than the quota less what the period has admitted. What's left of a part is its size less its charges, or less its admissions in this period if those are more.
 - An admitted unit's estimate is charged once to each group in its chain, and to no other. At each, the reserve pays all of it if it has time left, and otherwise the common part does. What doesn't fit becomes that part's debt.
-- A unit is only admitted while the period's admissions are below the quota, so only the newest can cross it. Admissions are estimates, less what those units have given back, so an overrun doesn't count in them.
+- A unit is only admitted while the period's admissions are below the quota, so only the newest can cross it. An overrun doesn't count in the admissions.
 - A worker that has to wait is told to sleep until every spent group in its chain has started a new period. It would have nothing to use before then, unless a report or an admin frees some time.
 
 **Reports**
@@ -126,7 +161,7 @@ These hold for any tree of groups, at any time. A group's *chain* is itself and 
 
 **Periods and reserves**
 - In each new period, a part pays as much of its debt as its size covers, and carries the rest on. An idle group pays just as a busy one does.
-- Unless the parent is paused, each of its periods starts with every reserve whole, less only what that reserve owes. That doesn't mean that the team gets to use it all: see "What can still cut a reserve short".
+- Unless the parent is paused, each of its periods starts with every reserve whole, less only what that reserve owes. That doesn't mean that the team gets to use it all: see "A reserve can still be cut short".
 - A new reserve reads back at once, and changes no part until the parent's next period.
 - Resizing a reserve, ending it or removing its group leaves the next period owing the same in all, if no other call comes first. The debt stays with the reserve unless that has ended, and no sibling's reserve changes.
 
@@ -139,42 +174,56 @@ These hold for any tree of groups, at any time. A group's *chain* is itself and 
 Each call is proved to apply these rules to its own arguments, at the time that it reads from the clock. The proofs stop at the Stet library. They say nothing of a call that panics, or of the sleep and the permit, which are in the Rust crate.
 
 ## What's only tested
+Tests check the following, and no proof does.
 - That a call does nothing more than apply its rule, and that each refusal gives the right reason.
 - That pausing and resuming a parent never charges the debt of a removed child's reserve twice.
 - That a new group starts with no reserve, even if it takes a removed one's name.
 - That a team with one worker gets its whole reserve beside 32 workers that overrun, and that admission is no slower beside 100,000 reserves, within a factor of 5 that allows for a busy machine.
 - How much of a reserve its siblings' crossing units can take together, and that an idle child's reserve makes up for it.
-- Long runs of calls on the gate, which are compared with a slow model, and that neither wrong estimates nor long units that fail get a team more than its share over time.
+- The limits above on units that expect 0, a raised quota, a small reserve's debt and the common part's waiting debt, each by a worked case.
+- That long runs of calls on the gate agree with a slow model, and that neither wrong estimates nor long units that fail get a team more than its share over time.
 - That workers with careful estimates share their whole quota if they ask again after each report, that a task for each job doesn't, and that what's given back wakes no sleeper.
-- The Rust crate, on real threads and the real clock:
-  - Its locking, and that a sleeper holds nobody up.
+- That the Rust crate works, on real threads and the real clock:
+  - That threads can share a gate, and that a sleeper holds nobody up.
   - That a permit costs exactly what was reported, and that dropping one, even in a panic, has the gate abandon its unit. That's so whether or not the worker slept first.
   - That a new quota or reserve reaches the gate exactly as it was given.
   - At every step of waits of up to 150 sleeps: that the worker asks with its own group and estimate, sleeps for the gate's wait, and asks once after each sleep. It's charged once, for the permit that it gets, and not at all if it's refused or gives up.
   - That a sleeper doesn't wake early. From a first sleep and from a second, it also has to wake within 10 ms of the period's start in one of up to 20 tries, since a busy machine can make any one late.
-  - That 100,000 sleepers stop nobody else and are all admitted, and that a sleeper holds no thread, file or memory mapping of its own.
+  - That 100,000 sleepers stop nobody else and are all admitted, and that a sleeper holds no thread, file or memory mapping of its own. On Linux, that 200,000 groups and sleepers that come and go leave under 1 MB behind.
   - That a team wakes for every period, usually within 5 ms, beside a million sleepers in one group, and that at most three of a crowd are woken ahead of it.
-  - On Linux, that a team wakes for every period on a busy machine after a worker at nice 19 slept first, and that the thread that wakes it takes on no earlier sleeper's niceness, policy, cores or timer slack.
+  - On Linux, that a team wakes for every period on a busy machine after a worker at nice 19 slept first, and that the thread that wakes it takes on no earlier sleeper's niceness, policy, cores or timer slack. A thread that changes its cores is next woken from those.
   - That a new gate works in a forked child or grandchild, even if other threads were sleeping and waking at the fork.
   - That siblings take turns, even while a crowd is being woken, and that sleepers in 100,000 gates are all admitted.
   - That a sleeper is woken even if its waker changes, or another's panics, and that those who have waited longest are woken first.
+  - That a task that's polled inside `wake` is admitted on time, and so is the worker of a new group whose name an old sleeper still waits on.
+  - That the two programs in this file run.
 
 ## What's checked at run time
-An argument that's out of range is refused. Overflow of a group's totals, and a monotonic clock that goes back past the gate's making, would abort the call and may close the gate, as may running out of memory. Overflow would take 2^63 of the largest reports. A report would abort too if it took a period's admissions below 0, which only a bug could cause. If the system refuses a thread that wakes sleepers, `admit` panics.
-
-The gate trusts what workers report, and can't stop a unit once it's admitted. A permit that's never reported or dropped, because its job hangs or leaks it, has only paid its estimate.
+An argument that's out of range is refused. Overflow of a group's totals, and a monotonic clock that goes back past the gate's making, would abort the call and may close the gate, as may running out of memory. Overflow would take 2^63 of the largest reports. A report would abort too if it took a period's admissions below 0, which only a bug could cause.
 
 ## Files
+To check a change, run `stet prove --thorough` and then `stet test --thorough --scripts`.
+
 | File | What it has |
 |-|-|
+| SPEC.md | The owner's brief |
+| NOTES.md | The rules that must always hold, and the finer ones that this file leaves out |
 | budget.stet | One part of a quota, and its debt |
-| account.stet | One group's quota, periods and reserves |
+| reserve.stet | One child's reserve |
+| account.stet | One group's quota and periods, and which of its parts pays |
 | ledger.stet | The tree of groups, admissions and reports |
 | harms.stet | Proofs that take several calls |
 | workgate.stet | The exports and the clock |
-| hosts/rust/ | The crate that programs use, which does the locking and sleeping, with its example and tests |
+| *.tests | The tests of the module with the same name |
+| proofs/found/ | What the prover saved from its longer searches |
+| tests/helpers.tests | What the tests of the whole gate share |
 | tests/model.tests | The slow model |
 | tests/reserves.tests | Worked cases of reserves |
 | tests/giving_back.tests | Worked cases of finishing early |
-| test/hosts.sh | Builds the library, and runs the Rust tests and the example |
+| tests/limits.tests | Worked cases of the limits on quotas and debts |
+| hosts/rust/src/ | The crate that programs use, with the gate and the permit in lib.rs |
+| hosts/rust/src/waking/ | Sleeping and waking, which its mod.rs explains |
+| hosts/rust/tests/ | The crate's tests, with a file for each subject and their helpers in common/ |
+| hosts/rust/examples/batch.rs | The example of two teams |
+| test/hosts.sh | Builds the library, and runs the Rust tests and the examples |
 | slow/waking.sh | Runs the Rust tests optimized, with the timed ones at full length |

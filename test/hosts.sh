@@ -1,5 +1,5 @@
 #!/bin/sh
-# Builds the library for Rust, and runs the Rust tests and the example. It runs in the package's folder.
+# Builds the library for Rust, and runs the Rust tests and the examples. It runs in the package's folder.
 set -eu
 
 stet build --lib rust workgate.stet -o dist/rust

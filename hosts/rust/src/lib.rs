@@ -84,7 +84,10 @@ impl Gate {
     }
 
     /// Returns at once if `group` has usable time, and otherwise sleeps until a period that does.
-    /// It runs on any executor. Dropping the future gives up the wait, and charges nothing.
+    /// Dropping the future gives up the wait, and charges nothing.
+    ///
+    /// It needs no timer from its executor. But if that polls the task inside `wake`, the task's
+    /// work delays other sleepers.
     ///
     /// # Panics
     /// The first call that sleeps at each priority, or on each set of cores, starts a thread, and
@@ -138,6 +141,11 @@ impl Drop for Permit {
         }
     }
 }
+
+/// This has `cargo test` run the programs in README.md.
+#[cfg(doctest)]
+#[doc = include_str!("../../../README.md")]
+struct Readme;
 
 #[cfg(test)]
 mod tests {
