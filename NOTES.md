@@ -16,27 +16,23 @@ None.
 10. Admission doesn't get slower as more siblings have reserves.
 11. Only memory limits how many workers can sleep, and they hold up no other worker and no admin. However many sleep on one group, another group's sleeper wakes at the start of its period.
 12. Within a group, those who have waited longest are woken first.
-13. How promptly a worker wakes doesn't depend on who slept before it. README.md gives the one case that the system leaves.
+13. How promptly a worker wakes doesn't depend on who slept before it. README.md's limits give the one case that the system leaves.
 14. A gate that's made in a forked child works as it does anywhere else, and a fork changes nothing for the parent.
 
 ## Other rules
 **Groups and quotas**
 - A group has a name that's unique in its gate, and there can be several groups with no parent. A group with children can't be removed.
-- Each group has its own period, which never changes. All periods are counted from when the gate was made, so groups with the same period roll over together, and a new group has its whole quota for what's left of the current one. Quota that a period leaves unused is lost.
-- A child's quota may be larger than its parent's. The parent still limits it.
-- A new quota changes the common part, at once. Lowering it creates no debt, and raising it pays off debt first, which stays paid. Sleepers see it when they wake.
-- A quota of 0 pauses a group with all its parts, and their debts wait too. Any other quota is refused if it's below the total of the children's reserves, as last set.
+- Each group has its own period, which never changes. All periods are counted from when the gate was made, so groups with the same period roll over together, and a new group has its whole quota for what's left of the current one.
+- A new quota changes the common part, and lowering it creates no debt. While a group is paused, the debts of all its parts wait.
 
 **Units and reports**
 - A unit that's expected to cost 0 waits like any other.
-- An overrun's "next period" is the one after the report, so it never counts against the period under way.
 - Unused time comes off what the part that paid has been charged in the period under way, and never takes that below 0. Each group in the chain goes by its own periods, so a report can be late for one of them and not for another.
 - Dropping a permit is the same as reporting its cost at that moment, in whole microseconds. Until then only the estimate is charged.
-- A running unit of a removed group can still be reported. Its overrun is charged to the ancestors that remain.
 
 **Reserves**
-- A reserve is in microseconds per period of its group's parent. A group with no parent can't be given one, even of 0, and its reserve reads as 0.
-- A raise is refused if it would take the siblings' reserves, as last set, past the parent's quota. So under a paused parent, a reserve can be kept or lowered, but not raised. A removed group's reserve doesn't count here, or against a new quota.
+- A group with no parent can't be given a reserve, even of 0, and its reserve reads as 0.
+- Whether a new quota or a raised reserve is refused goes by the reserves as they were last set, and a removed group's doesn't count. Under a paused parent, a reserve can be kept or lowered, but not raised.
 - A reserve pays off debt at its size for the period, even if it has been lowered since and its paused parent is resumed with a quota below that size.
 - A reserve ends when the parent's next period starts, even a paused one, if it was last set to 0 or its group was removed. From then on the common part counts as the part that paid for its units, even if the group has a new reserve.
 - Until it ends, a removed group's reserve is open to nobody, even a new group of that name. It still pays off its own debt if the parent is resumed.

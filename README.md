@@ -166,7 +166,7 @@ These hold for any tree of groups, at any time. A group's *chain* is itself and 
 - Resizing a reserve, ending it or removing its group leaves the next period owing the same in all, if no other call comes first. The debt stays with the reserve unless that has ended, and no sibling's reserve changes.
 
 **Changing groups**
-- Reserves and quotas are refused exactly when NOTES.md says, and a refusal changes nothing.
+- A reserve is refused exactly when its group is unknown or has no parent, or it's a raise that would take the reserves past the parent's quota. A quota is refused exactly when its group is unknown, or it's above 0 and below the reserves' total. A refusal changes nothing.
 - A new quota applies from the period under way, and earlier periods are settled at the old one. It adds nothing to any part's charges in this period, and each part pays off only as much debt as it has room for. No reserve changes size, but a quota of 0 pauses every part.
 - Removing a group changes no other group's chain, or its usable time in the parent's period under way. If it has no reserve, later periods don't change either. But its running units no longer give time back.
 - No call changes an existing group's name, parent or period.
