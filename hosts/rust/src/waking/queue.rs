@@ -28,6 +28,7 @@ impl Queues {
         waiting.queue.clone()
     }
 
+    #[inline]
     pub(super) fn leave(&self, group: &str) {
         let mut groups = self.lock();
         let waiting = groups.get_mut(group).expect("a sleeper joins before it leaves");
@@ -98,6 +99,7 @@ impl State {
 
 impl Queue {
     /// Sets a new alarm, and returns its place.
+    #[inline]
     pub fn add(self: &Arc<Self>, alarm: Alarm, waker: Waker, now: Instant) -> Place {
         let own = ringer_list::for_this_thread(now);
         let state = self.lock();
@@ -107,6 +109,7 @@ impl Queue {
     }
 
     /// Gives an alarm a new waker. If it has just rung, it's put back to ring for this one too.
+    #[inline]
     pub fn replace_waker(self: &Arc<Self>, place: Place, alarm: Alarm, waker: Waker, now: Instant) {
         let own = ringer_list::for_this_thread(now);
         self.insert_and_unlock(self.lock(), place, (alarm.time, waker), own);
@@ -152,6 +155,7 @@ impl Queue {
 
     /// Stores an alarm's time and waker. The calling thread's `own` ringer takes over the queue,
     /// unless that's booked with one that's as prompt.
+    #[inline(always)] // As a call, it adds about 1% to the work of falling asleep.
     fn insert_and_unlock(
         self: &Arc<Self>,
         mut state: MutexGuard<'_, State>,
