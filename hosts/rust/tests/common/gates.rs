@@ -1,9 +1,9 @@
 //! The gates that tests start from, and the units that they run.
 
-use super::run_tasks;
+use super::{run_tasks, wait_for};
 use std::sync::mpsc;
 use std::thread;
-use workgate::{block_on, Gate, Share};
+use workgate::{Gate, Share};
 
 /// A period that no test outlasts, in microseconds.
 pub const HOUR: u64 = 3_600_000_000;
@@ -34,7 +34,7 @@ pub fn nested(company: Share, team: Share) -> Gate {
 
 /// Waits for a unit to be admitted, and reports just what it expected.
 pub fn run_exact(gate: &Gate, group: &str, micros: u64) {
-    block_on(gate.admit(group, micros)).unwrap().report(micros).unwrap();
+    wait_for(gate.admit(group, micros)).unwrap().report(micros).unwrap();
 }
 
 /// Starts a crowd of tasks on an executor of their own, and returns once they have all asked. They

@@ -6,9 +6,10 @@
 #![allow(dead_code, unused_imports)] // Each test file uses only some of it.
 
 mod gates;
+mod patience;
 mod polling;
 mod retries;
 mod steady_team;
 mod timed_gate;
 
-pub use {gates::*, polling::*, retries::*, steady_team::*, timed_gate::*};
+pub use {gates::*, patience::*, polling::*, retries::*, steady_team::*, timed_gate::*};

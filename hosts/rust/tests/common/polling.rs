@@ -1,13 +1,10 @@
 //! Wakers and a small executor, for tests that poll workers by hand.
 
+use super::PATIENCE;
 use std::future::Future;
 use std::pin::Pin;
 use std::sync::{mpsc, Arc};
 use std::task::{Context, Wake, Waker};
-use std::time::Duration;
-
-/// Only a wakeup that was lost takes this long.
-pub const PATIENCE: Duration = Duration::from_secs(30);
 
 /// Returns a waker that can be told from any other, as `Waker::noop()` can't.
 pub fn waker(on_wake: impl Fn() + Send + Sync + 'static) -> Waker {
