@@ -189,7 +189,7 @@ mod tests {
     #[test]
     fn a_dropped_permit_leaves_no_unit_running() {
         let gate = lone_team(share(100, HOUR));
-        let permit = block_on(gate.admit("team", 10)).unwrap();
+        let permit = wait_for(gate.admit("team", 10)).unwrap();
         let ticket = permit.ticket.unwrap();
         drop(permit);
         let again = gate.lock().report(ticket, 10);

@@ -3,7 +3,7 @@
 
 use crate::common::*;
 use crate::spy::{take_events, Event};
-use crate::{block_on, waking, Decision, Error, Gate, Refusal};
+use crate::{waking, Decision, Error, Gate, Refusal};
 use std::future::Future;
 use std::pin::{pin, Pin};
 use std::task::Context;
@@ -57,7 +57,7 @@ fn a_worker_asks_once_after_each_sleep_and_is_charged_once_for_its_own_permit() 
         check_sleeps(worker.as_mut(), expected_micros, sleeps);
         gate.set_quota("team", 1).unwrap();
 
-        let permit = block_on(worker).unwrap();
+        let permit = wait_for(worker).unwrap();
         let ticket = permit.ticket.unwrap();
         let admitted = asked(expected_micros, Some(Decision::Admitted(ticket)));
         assert_eq!(take_events(), [Event::Woke, admitted]);
@@ -75,7 +75,7 @@ fn a_permit_that_is_dropped_after_any_wait_is_abandoned_once() {
         check_sleeps(worker.as_mut(), expected_micros, sleeps);
         gate.set_quota("team", 1).unwrap();
 
-        let ticket = block_on(worker).unwrap().ticket.unwrap();
+        let ticket = wait_for(worker).unwrap().ticket.unwrap();
         let admitted = asked(expected_micros, Some(Decision::Admitted(ticket)));
         assert_eq!(take_events(), [Event::Woke, admitted, Event::Abandoned(ticket)]);
     });
@@ -84,7 +84,7 @@ fn a_permit_that_is_dropped_after_any_wait_is_abandoned_once() {
 #[test]
 fn a_worker_that_need_not_wait_asks_once_and_never_sleeps() {
     let gate = lone_team(share(100, HOUR));
-    let permit = block_on(gate.admit("team", 7)).unwrap();
+    let permit = wait_for(gate.admit("team", 7)).unwrap();
     assert_eq!(take_events(), [asked(7, Some(Decision::Admitted(permit.ticket.unwrap())))]);
 }
 
@@ -95,7 +95,7 @@ fn a_worker_that_is_refused_after_any_sleep_stops_asking_and_is_charged_nothing(
         check_sleeps(worker.as_mut(), expected_micros, sleeps);
         gate.remove_group("team").unwrap();
 
-        assert!(matches!(block_on(worker), Err(Error::Failed(Refusal::UnknownGroup(_)))));
+        assert!(matches!(wait_for(worker), Err(Error::Failed(Refusal::UnknownGroup(_)))));
         assert_eq!(take_events(), [Event::Woke, asked(expected_micros, None)]);
         assert_eq!(gate.usable_micros("company").unwrap(), u64::MAX);
     });
@@ -121,7 +121,7 @@ fn each_sleep_of_a_wait_sets_its_alarm_for_its_own_length() {
 
     // The long sleeps are only begun, so the short ones stand for those that run to their end.
     for number in 0..150 {
-        block_on(sleeper.sleep(Duration::from_micros(50)));
+        wait_for(sleeper.sleep(Duration::from_micros(50)));
 
         let length = Duration::from_micros(HOUR + number % 7 * 1001);
         let mut long_sleep = pin!(sleeper.sleep(length));

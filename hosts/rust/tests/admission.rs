@@ -8,7 +8,7 @@ use std::pin::pin;
 use std::task::{Context, Poll, Waker};
 use std::thread;
 use std::time::Duration;
-use workgate::{block_on, Error, ErrorKind, Refusal};
+use workgate::{Error, ErrorKind, Refusal};
 
 #[test]
 fn units_are_admitted_at_once_until_one_crosses_an_ancestors_quota() {
@@ -81,7 +81,7 @@ fn bad_requests_are_refused_and_the_gate_carries_on() {
         gate.add_group("team", None, share(1, 1)),
         Err(Error::Failed(Refusal::NameTaken(_)))
     ));
-    let unknown = block_on(gate.admit("nobody", 1)).unwrap_err();
+    let unknown = wait_for(gate.admit("nobody", 1)).unwrap_err();
     assert_eq!(unknown.to_string(), "there's no group named nobody");
     for period in [0, (1 << 60) + 1] {
         let result = gate.add_group("odd", None, share(1, period));
@@ -95,8 +95,8 @@ fn bad_requests_are_refused_and_the_gate_carries_on() {
 #[test]
 fn the_largest_numbers_are_accepted() {
     let gate = nested(share(u64::MAX, 1 << 60), share(u64::MAX, 1 << 60));
-    block_on(gate.admit("team", 0)).unwrap().report(u64::MAX).unwrap();
-    block_on(gate.admit("team", u64::MAX)).unwrap().report(0).unwrap();
+    wait_for(gate.admit("team", 0)).unwrap().report(u64::MAX).unwrap();
+    wait_for(gate.admit("team", u64::MAX)).unwrap().report(0).unwrap();
     assert_eq!(gate.usable_micros("team").unwrap(), u64::MAX);
     run_exact(&gate, "team", u64::MAX);
     let mut sleeper = pin!(gate.admit("team", u64::MAX));

@@ -7,7 +7,7 @@ use std::ops::RangeInclusive;
 use std::panic;
 use std::thread;
 use std::time::{Duration, Instant};
-use workgate::{block_on, Permit};
+use workgate::Permit;
 
 const PERIOD: u64 = 200_000;
 const NO_TIME: Duration = Duration::ZERO;
@@ -39,7 +39,7 @@ fn cost_of(quota: u64, expected: u64, hold: Duration, finish: impl Fn(Permit)) -
     on_time(20, || {
         let gate = both_with(quota);
         let asked = Instant::now();
-        let permit = block_on(gate.admit("team", expected)).unwrap();
+        let permit = wait_for(gate.admit("team", expected)).unwrap();
         let admitted = Instant::now();
         thread::sleep(hold);
         let least = micros_since(admitted);
@@ -74,7 +74,7 @@ fn the_next_period_is_charged_the_overrun_and_no_more() {
 fn later_periods_pay_for_an_overrun() {
     let start = Instant::now();
     let gate = nested(share(1000, 50_000), share(1000, 50_000));
-    block_on(gate.admit("team", 1000)).unwrap().report(3000).unwrap();
+    wait_for(gate.admit("team", 1000)).unwrap().report(3000).unwrap();
     thread::sleep(Duration::from_millis(50));
     run_exact(&gate, "team", 1);
     assert!(micros_since(start) >= 150_000);
@@ -120,7 +120,7 @@ fn a_worker_that_panics_is_charged_for_its_time_and_the_gate_carries_on() {
 fn a_permit_that_is_dropped_costs_at_least_what_was_expected() {
     let start = Instant::now();
     let gate = nested(share(1000, 50_000), share(1000, 50_000));
-    drop(block_on(gate.admit("team", 3000)).unwrap());
+    drop(wait_for(gate.admit("team", 3000)).unwrap());
     run_exact(&gate, "team", 1);
     assert!(micros_since(start) >= 150_000);
 }
@@ -144,7 +144,7 @@ fn usable_after_a_sleeper_drops(expected_micros: u64) -> [u64; 2] {
         run_exact(&gate, "team", 1_000_000);
         assert_eq!(usable_in(&gate, 0)?, 0);
 
-        drop(block_on(gate.admit("team", expected_micros)).unwrap());
+        drop(wait_for(gate.admit("team", expected_micros)).unwrap());
         gate.check_is_before(PERIOD + 100_000)?;
         Ok([usable_in(&gate, 1)?, usable_in(&gate, 2)?])
     })

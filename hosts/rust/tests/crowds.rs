@@ -10,7 +10,7 @@ use std::cell::Cell;
 use std::sync::mpsc;
 use std::thread;
 use std::time::{Duration, Instant};
-use workgate::{block_on, Gate};
+use workgate::Gate;
 
 const CROWD: u64 = 100_000;
 
@@ -35,7 +35,7 @@ fn a_crowd_of_sleepers_stops_nobody_else_and_is_all_admitted() {
         assert_eq!(sleepers.len() as u64, CROWD);
         gate.set_quota("crowd", u64::MAX).unwrap();
         for sleeper in sleepers {
-            block_on(sleeper).unwrap().report(1).unwrap();
+            wait_for(sleeper).unwrap().report(1).unwrap();
         }
         assert_eq!(gate.usable_micros("company").unwrap(), 1);
     });

@@ -9,7 +9,6 @@ use std::pin::{pin, Pin};
 use std::sync::{mpsc, Arc, Mutex};
 use std::task::{Context, Wake, Waker};
 use std::thread;
-use workgate::block_on;
 
 #[test]
 fn a_sleeper_is_woken_through_its_latest_waker() {
@@ -37,7 +36,7 @@ fn a_sleeper_can_move_to_another_thread() {
     let mut sleeper = pin!(gate.admit("team", 10));
     assert!(!is_ready(sleeper.as_mut()));
     gate.set_quota("team", 10).unwrap();
-    let permit = thread::scope(|scope| scope.spawn(|| block_on(sleeper)).join().unwrap());
+    let permit = thread::scope(|scope| scope.spawn(|| wait_for(sleeper)).join().unwrap());
     permit.unwrap().report(10).unwrap();
     assert_eq!(gate.usable_micros("company").unwrap(), 90);
 }

@@ -8,7 +8,7 @@ use std::pin::pin;
 use std::sync::mpsc;
 use std::thread;
 use std::time::{Duration, Instant};
-use workgate::{block_on, Error, Refusal};
+use workgate::{Error, Refusal};
 
 #[test]
 fn a_sleeper_waits_for_the_limiting_ancestors_next_period() {
@@ -30,7 +30,7 @@ fn a_sleeper_wakes_at_the_start_of_the_period() {
         let mut long_sleeper = pin!(gate.admit("paused", 1));
         assert!(!is_ready(long_sleeper.as_mut()));
         gate.sleep_until(70_000);
-        let _permit = block_on(gate.admit("team", 1)).unwrap();
+        let _permit = wait_for(gate.admit("team", 1)).unwrap();
         gate.check_woke_at(230_000)
     });
 }
@@ -44,7 +44,7 @@ fn a_sleeper_that_has_to_sleep_again_wakes_at_the_start_of_each_period() {
         // It's polled when it's first asked for, and then each time that it's woken.
         let mut worker = pin!(gate.admit("team", 1));
         let mut polls = 0;
-        let permit = block_on(poll_fn(|context| {
+        let permit = wait_for(poll_fn(|context| {
             gate.check_woke_at(100_000 * polls)?;
             polls += 1;
             worker.as_mut().poll(context).map(Ok)
@@ -73,7 +73,7 @@ fn threads_that_sleep_are_all_admitted_a_period_at_a_time() {
     let gate = nested(share(3000, 20_000), share(9000, 20_000));
     let mut times: Vec<u64> = thread::scope(|scope| {
         let work = || {
-            let _permit = block_on(gate.admit("team", 1000)).unwrap();
+            let _permit = wait_for(gate.admit("team", 1000)).unwrap();
             micros_since(start)
         };
         let workers: Vec<_> = (0..24).map(|_| scope.spawn(work)).collect();
@@ -118,7 +118,7 @@ fn a_sleeper_is_told_if_its_group_was_removed() {
     assert!(!is_ready(sleeper.as_mut()));
     gate.remove_group("team").unwrap();
     assert!(
-        matches!(block_on(sleeper), Err(Error::Failed(Refusal::UnknownGroup(name))) if name == "team")
+        matches!(wait_for(sleeper), Err(Error::Failed(Refusal::UnknownGroup(name))) if name == "team")
     );
 }
 
@@ -129,7 +129,7 @@ fn a_sleeper_joins_a_new_group_that_takes_its_groups_name() {
     assert!(!is_ready(sleeper.as_mut()));
     gate.remove_group("team").unwrap();
     gate.add_group("team", None, share(50, HOUR)).unwrap();
-    block_on(sleeper).unwrap().report(10).unwrap();
+    wait_for(sleeper).unwrap().report(10).unwrap();
     assert_eq!(["team", "company"].map(|name| gate.usable_micros(name).unwrap()), [40, 100]);
 }
 

@@ -1,9 +1,8 @@
 //! A team with 30 ms in each 100, whose one worker spends all of that in each unit. It should wake
 //! as each period starts, whatever else is going on.
 
-use super::{lone_team, nested, share, TimedGate};
+use super::{lone_team, nested, share, wait_for, TimedGate};
 use std::env;
-use workgate::block_on;
 
 pub fn steady_team() -> TimedGate {
     TimedGate::new(|| lone_team(share(30_000, 100_000)))
@@ -16,7 +15,7 @@ pub fn steady_team_in_company() -> TimedGate {
 
 /// Runs a unit. Returns the period that admitted it, and how many microseconds into that it was.
 pub fn run_steady_unit(gate: &TimedGate) -> (u64, u64) {
-    let permit = block_on(gate.admit("team", 30_000)).unwrap();
+    let permit = wait_for(gate.admit("team", 30_000)).unwrap();
     let age = gate.age();
     permit.report(30_000).unwrap();
     (age / 100_000, age % 100_000)
