@@ -6,7 +6,7 @@ None.
 ## Rules that must always hold
 1. A group's usable time is the smallest remaining quota among itself and its ancestors, and a worker is admitted at once exactly when that's above zero. A remaining quota is what's left of the parts that could pay for the unit, added together, but never more than the whole quota less the period's admissions. Those are the estimates of the units that this period admitted, less what they've given back.
 2. Within a period, no group's admissions go past its quota, except by the single unit that crossed it, however many reserves it has.
-3. However many times a worker has to sleep, it wakes each time at the start of the limiting ancestor's next period, never earlier.
+3. However many times a worker has to sleep, and for however long, it wakes each time at the start of the limiting ancestor's next period, never earlier.
 4. An overrun is charged once, against the next period of the group and of each ancestor.
 5. Removing a group gives nobody any time in the period under way, returns no charge, and leaves every other group's ancestors as they were.
 6. A unit that's never reported pays for all the time that it held its permit, and never less than its estimate. Time spent waiting for admission is charged to nobody.

@@ -1,7 +1,7 @@
 //! A busy machine can make any one run of a timed test late, but a fault in the gate makes them all
 //! late. So a late run is repeated.
 
-use std::process::Command;
+use std::process::{self, Command, ExitStatus, Output};
 use std::sync::Mutex;
 use std::{any, env};
 
@@ -24,30 +24,62 @@ pub fn on_time<T>(tries: usize, run: impl Fn() -> Result<T, Late>) -> T {
 /// Runs the calling test's body in a new process, for a test that leaves threads running or needs a
 /// process in which nobody has slept. A file's tests that call this run one at a time. Any failure
 /// counts as a late run.
-///
-/// The new process is this same test program, told to run just the calling test. That gets here
-/// again, finds the mark in its environment, and runs the body.
 pub fn in_new_process(tries: usize, body: impl Fn()) {
-    const MARK: &str = "WORKGATE_IN_NEW_PROCESS";
     if env::var_os(MARK).is_some() {
         return body();
     }
 
     static ONE_AT_A_TIME: Mutex<()> = Mutex::new(());
     let _turn = ONE_AT_A_TIME.lock();
-    on_time(tries, || {
-        let mut command = Command::new(env::current_exe().unwrap());
-        let output = command.args(["--exact", test_around(&body)]).env(MARK, "1").output().unwrap();
-        let printed = String::from_utf8_lossy(&output.stdout).into_owned();
+    on_time(tries, || run_again(test_around(&body)).map_err(|failure| Late(failure.printed)))
+}
 
-        // A name that matches no test succeeds too, but with "0 passed".
-        let has_passed = output.status.success() && printed.contains("ok. 1 passed");
-        has_passed.then_some(()).ok_or(Late(printed))
+/// This is `on_time`, but each try has a new process, in which nobody else is asleep. Tests that
+/// call it run side by side.
+pub fn on_time_alone(tries: usize, run: impl Fn() -> Result<(), Late>) {
+    const LATE_STATUS: i32 = 75;
+    if env::var_os(MARK).is_some() {
+        return run().unwrap_or_else(|Late(how)| {
+            eprint!("{how}");
+            process::exit(LATE_STATUS)
+        });
+    }
+
+    on_time(tries, || {
+        run_again(test_around(&run)).map_err(|Failure { status, printed }| {
+            assert!(status.code() == Some(LATE_STATUS), "{printed}");
+            Late(printed)
+        })
     })
+}
+
+/// This is in the environment of a process that `run_again` started.
+const MARK: &str = "WORKGATE_IN_NEW_PROCESS";
+
+struct Failure {
+    status: ExitStatus,
+    printed: String,
+}
+
+/// Starts this same test program, and tells it to run just one test. That test finds the mark, and
+/// so runs its body there.
+fn run_again(test: &str) -> Result<(), Failure> {
+    let mut command = Command::new(env::current_exe().unwrap());
+    command.args(["--exact", test, "--nocapture"]).env(MARK, "1");
+    let Output { status, stdout, stderr } = command.output().unwrap();
+
+    if !status.success() {
+        let printed = format!("{} ({status})", String::from_utf8_lossy(&stderr));
+        return Err(Failure { status, printed });
+    }
+
+    // A name that matches no test succeeds too, but with "0 passed".
+    assert!(String::from_utf8_lossy(&stdout).contains("ok. 1 passed"), "{test} wasn't run");
+    Ok(())
 }
 
 /// Returns the name of the test that a closure is written in. Rust names a closure's type after
 /// that place, as in `forks::the_test::{{closure}}`, so the test has to be at the top of its file.
-fn test_around(closure: &impl Fn()) -> &'static str {
+fn test_around<F>(closure: &F) -> &'static str {
     any::type_name_of_val(closure).split("::").nth(1).unwrap()
 }
