@@ -39,6 +39,14 @@ fn check_a_unit_in_each(periods: u64, period_micros: u64) -> Result<(), Late> {
     })
 }
 
+/// The periods aren't round, so that a wait that's rounded up is late too. Each has two sleeps, of
+/// which the first starts the thread that wakes sleepers, and the second finds it idle.
+#[test]
+fn a_sleep_of_any_length_up_to_one_and_a_half_seconds_ends_on_time() {
+    let periods: Vec<_> = (1..=61).map(|step| step * 24_700).collect();
+    each_on_time_alone(TRIES, &periods, |period_micros| check_a_unit_in_each(3, period_micros));
+}
+
 #[test]
 fn a_sleep_of_half_a_second_ends_on_time() {
     on_time_alone(TRIES, || check_a_unit_in_each(2, 500_000));

@@ -3,7 +3,7 @@
 
 use std::process::{self, Command, ExitStatus, Output};
 use std::sync::Mutex;
-use std::{any, env};
+use std::{any, env, thread};
 
 /// Says how a run was late.
 pub struct Late(pub String);
@@ -31,29 +31,43 @@ pub fn in_new_process(tries: usize, body: impl Fn()) {
 
     static ONE_AT_A_TIME: Mutex<()> = Mutex::new(());
     let _turn = ONE_AT_A_TIME.lock();
-    on_time(tries, || run_again(test_around(&body)).map_err(|failure| Late(failure.printed)))
+    on_time(tries, || run_again(test_around(&body), 0).map_err(|failure| Late(failure.printed)))
 }
 
 /// This is `on_time`, but each try has a new process, in which nobody else is asleep. Tests that
 /// call it run side by side.
 pub fn on_time_alone(tries: usize, run: impl Fn() -> Result<(), Late>) {
+    run_cases_alone(test_around(&run), tries, &[0], |_| run())
+}
+
+/// Does that for several cases at once. Each has its own processes, and its own tries.
+pub fn each_on_time_alone(tries: usize, cases: &[u64], run: impl Fn(u64) -> Result<(), Late>) {
+    run_cases_alone(test_around(&run), tries, cases, run)
+}
+
+fn run_cases_alone(test: &str, tries: usize, cases: &[u64], run: impl Fn(u64) -> Result<(), Late>) {
     const LATE_STATUS: i32 = 75;
-    if env::var_os(MARK).is_some() {
-        return run().unwrap_or_else(|Late(how)| {
+    if let Ok(case) = env::var(MARK) {
+        return run(case.parse().unwrap()).unwrap_or_else(|Late(how)| {
             eprint!("{how}");
             process::exit(LATE_STATUS)
         });
     }
 
-    on_time(tries, || {
-        run_again(test_around(&run)).map_err(|Failure { status, printed }| {
-            assert!(status.code() == Some(LATE_STATUS), "{printed}");
-            Late(printed)
+    let try_once = |case| {
+        run_again(test, case).map_err(|Failure { status, printed }| {
+            assert!(status.code() == Some(LATE_STATUS), "in case {case}: {printed}");
+            Late(format!("in case {case}: {printed}"))
         })
-    })
+    };
+    thread::scope(|scope| {
+        for &case in cases {
+            scope.spawn(move || on_time(tries, || try_once(case)));
+        }
+    });
 }
 
-/// This is in the environment of a process that `run_again` started.
+/// This is in the environment of a process that `run_again` started, and holds the case to run.
 const MARK: &str = "WORKGATE_IN_NEW_PROCESS";
 
 struct Failure {
@@ -63,9 +77,9 @@ struct Failure {
 
 /// Starts this same test program, and tells it to run just one test. That test finds the mark, and
 /// so runs its body there.
-fn run_again(test: &str) -> Result<(), Failure> {
+fn run_again(test: &str, case: u64) -> Result<(), Failure> {
     let mut command = Command::new(env::current_exe().unwrap());
-    command.args(["--exact", test, "--nocapture"]).env(MARK, "1");
+    command.args(["--exact", test, "--nocapture"]).env(MARK, case.to_string());
     let Output { status, stdout, stderr } = command.output().unwrap();
 
     if !status.success() {
