@@ -199,6 +199,8 @@ Tests check the following, and no proof does.
   - That a task that's polled inside `wake` is admitted on time, and so is the worker of a new group whose name an old sleeper still waits on.
   - That the two programs in this file run.
 
+A Rust test waits at most 30 s for a worker to be woken, so a lost wakeup fails it. The two programs in this file and the example have no such limit.
+
 ## What's checked at run time
 An argument that's out of range is refused. Overflow of a group's totals, and a monotonic clock that goes back past the gate's making, would abort the call and may close the gate, as may running out of memory. Overflow would take 2^63 of the largest reports. A report would abort too if it took a period's admissions below 0, which only a bug could cause.
 
