@@ -189,7 +189,7 @@ Tests check the following, and no proof does.
   - That a new quota or reserve reaches the gate exactly as it was given.
   - At every step of waits of up to 150 sleeps: that the worker asks with its own group and estimate, sleeps for the gate's wait, and asks once after each sleep. It's charged once, for the permit that it gets, and not at all if it's refused or gives up.
   - That a sleeper doesn't wake early. From a first sleep and from a second, it also has to wake within 10 ms of the period's start in one of up to 20 tries, since a busy machine can make any one late.
-  - That sleeps of up to 1.5 s, at lengths about 25 ms apart, end within 10 ms of the period's start and never early, in a process where nobody else is asleep. The worker is woken just once for each, and a late run gets up to 10 tries.
+  - That sleeps of up to 1.5 s, at lengths about 25 ms apart, end within 10 ms of the period's start and never early, in a process where nobody else is asleep. The worker is woken just once for each, and a late run gets up to 20 tries.
   - That 100,000 sleepers stop nobody else and are all admitted, and that a sleeper holds no thread, file or memory mapping of its own. On Linux, that 200,000 groups and sleepers that come and go leave under 1 MB behind.
   - That a team wakes for every period, usually within 5 ms, beside a million sleepers in one group, and that at most three of a crowd are woken ahead of it.
   - On Linux, that a team wakes for every period on a busy machine after a worker at nice 19 slept first, and that the thread that wakes it takes on no earlier sleeper's niceness, policy, cores or timer slack. A thread that changes its cores is next woken from those.

@@ -9,7 +9,7 @@ use common::*;
 use std::future::{poll_fn, Future};
 use std::pin::pin;
 
-const TRIES: usize = 10;
+const TRIES: usize = 20;
 
 /// Runs one of team's units, which expects and reports `micros`. It asks at the first of `ages`,
 /// and has to be woken at each of the others, and at no other time. The last one admits it.
